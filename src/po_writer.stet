@@ -1,0 +1,69 @@
+// Writes a catalog as a PO file.
+import ./catalog { Catalog, Entry, MessageKey, Wording, header_key }
+import ./quoting { quote }
+
+// PO has no place for the plural forms of a message that has no plural, so each gets a comment.
+pub const unused_form_prefix = "# Unused plural form: "
+
+pub fn write(catalog: Catalog) -> Text {
+  var blocks = List<Text>()
+  if catalog.header is some(header) { blocks.push(entry_block(header_key, header)) }
+  for key, entry in catalog.entries { blocks.push(entry_block(key, entry)) }
+  if not catalog.closing_comments.is_empty() {
+    blocks.push(catalog.closing_comments.join("\n") + "\n")
+  }
+
+  blocks.join("\n")
+}
+
+fn entry_block(key: MessageKey, entry: Entry) -> Text {
+  var block = comment_lines(entry)
+  if entry.translation.made_for is some(wording) {
+    block.add(wording_fields(if entry.is_retired { "#~| " } else { "#| " }, wording))
+  }
+
+  prefix = if entry.is_retired { "#~ " } else { "" }
+  block.add(wording_fields(prefix, Wording { key, plural: entry.message.plural }))
+  for index, form in entry.translation.forms {
+    block.add(
+      field(prefix, if entry.message.plural is none { "msgstr" } else { "msgstr[{index}]" }, form)
+    )
+  }
+
+  block
+}
+
+fn comment_lines(entry: Entry) -> Text {
+  translation = entry.translation
+  var lines = ""
+  for comment in translation.comments { lines.add("#{comment}\n") }
+  for form in translation.unused_forms { lines.add("{unused_form_prefix}{quote(form)}\n") }
+  for note in entry.message.notes {
+    lines.add(if note.is_empty() { "#.\n" } else { "#. {note}\n" })
+  }
+
+  for reference in entry.message.references { lines.add("#: {reference}\n") }
+
+  var flags = copy translation.flags
+  if translation.needs_review { flags.insert(0, "fuzzy") }
+  if not flags.is_empty() { lines.add("#, {flags.join(", ")}\n") }
+  lines
+}
+
+fn wording_fields(prefix: Str, wording: Wording) -> Text {
+  var fields = ""
+  if wording.key.context is some(context) { fields.add(field(prefix, "msgctxt", context)) }
+  fields.add(field(prefix, "msgid", wording.key.id))
+  if wording.plural is some(plural) { fields.add(field(prefix, "msgid_plural", plural)) }
+  fields
+}
+
+// A text of several lines gets a string for each, as gettext writes it. Long lines aren't wrapped.
+fn field(prefix: Str, keyword: Str, text: Str) -> Text {
+  lines = text.split_inclusive('\n')
+  if lines.size <= 1 { return "{prefix}{keyword} {quote(text)}\n" }
+
+  var written = "{prefix}{keyword} \"\"\n"
+  for line in lines { written.add("{prefix}{quote(line)}\n") }
+  written
+}
