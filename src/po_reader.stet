@@ -1,0 +1,187 @@
+// Reads a PO file. Whatever it doesn't understand is refused, since skipping it could lose a
+// translation when the file is written back.
+import ./catalog { Catalog, Entry, Message, MessageKey, Translation, Wording, header_key }
+import ./po_writer { unused_form_prefix }
+import ./quoting { unquote }
+
+pub table Problem | message: Str {
+  not_utf8        | "this isn't UTF-8 (msgconv -t UTF-8 converts a catalog)"
+  bad_string      | "expected a string in quotes, with C's escapes"
+  stray_string    | "this string has no keyword before it"
+  bad_entry       | "an entry is [msgctxt] msgid msgstr, or [msgctxt] msgid msgid_plural msgstr[0] msgstr[1] ..."
+  partly_retired  | "only some lines of this entry begin with #~"
+  retired_header  | "the header can't be retired"
+  duplicate       | "this message already has an entry"
+}
+
+pub data Malformed { line: Int, problem: Problem }
+
+// A line that isn't blank, without its #~ if it had one.
+data Line { number: Int, text: Text, is_retired: Bool }
+
+// The lines of one entry.
+data Block { comments: List<Line> = [], code: List<Line> = [] }
+
+// A keyword, and the strings that follow it.
+data Field { line: Int, keyword: Text, contents: List<u8> }
+
+pub fn read(file: [u8]) -> Catalog {
+  var catalog = Catalog {}
+  for block in blocks_of(lines_of(file)) {
+    first = block.code.first() else {
+      catalog.closing_comments = block.comments.map(line => line.text)
+      continue
+    }
+
+    (key, entry) = read_entry(block)
+    if key == header_key and entry.is_retired { refuse(first.number, :retired_header) }
+
+    earlier = if key == header_key {
+      replace(edit catalog.header, entry)
+    } else {
+      catalog.entries.put(key, entry)
+    }
+
+    if earlier is not none { refuse(first.number, :duplicate) }
+  }
+
+  catalog
+}
+
+fn refuse(line: Int, problem: Problem) { fail Malformed { line, problem } }
+
+fn lines_of(file: [u8]) -> List<Line> {
+  var lines = List<Line>()
+  for index, bytes in (file.strip_prefix("\u{feff}") else file).split('\n').list() {
+    whole = bytes.trim().utf8() else fail Malformed { line: index + 1, problem: :not_utf8 }
+    var text = whole
+    while text.strip_prefix("#~") is some(rest) { text = rest.trim_start() }
+    if text.is_empty() { continue }
+
+    // A retired entry's #| lines begin with #~|.
+    is_retired = text.size < whole.size
+    restored = if is_retired and text.starts_with("|") { "#" } else { "" }
+    lines.push(Line { number: index + 1, text: restored + text, is_retired })
+  }
+
+  lines
+}
+
+// Blank lines mean nothing in PO. An entry ends where its msgstr fields do.
+fn blocks_of(take lines: List<Line>) -> List<Block> {
+  var blocks = List<Block>(), block = Block {}, has_msgstr = false
+  for line in take lines {
+    is_msgstr = line.text.starts_with("msgstr")
+    if has_msgstr and not is_msgstr and not line.text.starts_with("\"") {
+      blocks.push(replace(edit block, Block {}))
+      has_msgstr = false
+    }
+
+    if is_msgstr { has_msgstr = true }
+    if line.text.starts_with("#") { block.comments.push(line) } else { block.code.push(line) }
+  }
+
+  blocks.push(block)
+  blocks
+}
+
+fn read_entry(block: Block) -> (MessageKey, Entry) {
+  require not block.code.is_empty()
+
+  first = block.code[0]
+  if block.code.first_where(line => line.is_retired != first.is_retired) is some(odd) {
+    refuse(odd.number, :partly_retired)
+  }
+
+  var fields = fields_of(block.code)
+  wording = take_wording(edit fields, first.number)
+  var forms = List<Text>()
+  loop {
+    keyword = if wording.plural is none { "msgstr" } else { "msgstr[{forms.size}]" }
+    forms.push(take_field(edit fields, keyword) else break)
+    if wording.plural is none { break }
+  }
+
+  refuse_any(fields)
+  if forms.is_empty() { refuse(first.number, :bad_entry) }
+
+  var entry = Entry {
+    message: Message { plural: wording.plural },
+    translation: Translation { forms, made_for: read_previous_wording(block.comments) },
+    is_retired: first.is_retired,
+  }
+
+  for comment in block.comments { add_comment(edit entry, comment.text) }
+  (wording.key, entry)
+}
+
+fn read_previous_wording(comments: [Line]) -> Wording? {
+  lines = comments.filter_map(line => {
+    Line { ..line, text: (try line.text.strip_prefix("#|")).trim_start() }
+  })
+
+  first = try lines.first()
+  var fields = fields_of(lines)
+  wording = take_wording(edit fields, first.number)
+  refuse_any(fields)
+  wording
+}
+
+fn add_comment(edit entry: Entry, comment: Str) {
+  if comment.strip_prefix("#.") is some(note) {
+    entry.message.notes.push(note.trim_prefix(" "))
+  } else if comment.strip_prefix("#:") is some(references) {
+    for reference in references.words() { entry.message.references.push(reference) }
+  } else if comment.strip_prefix("#,") is some(flags) {
+    for flag in flags.split(',') {
+      match flag.trim() {
+        "" => {}
+        "fuzzy" => entry.translation.needs_review = true
+        name => entry.translation.flags.push(name)
+      }
+    }
+  } else if unused_form_in(comment) is some(form) {
+    entry.translation.unused_forms.push(form)
+  } else if not comment.starts_with("#|") {
+    entry.translation.comments.push(comment.trim_prefix("#"))
+  }
+}
+
+fn unused_form_in(comment: Str) -> Text? {
+  (try unquote(try comment.strip_prefix(unused_form_prefix))).into_text()
+}
+
+fn fields_of(lines: [Line]) -> Deque<Field> {
+  var fields = Deque<Field>()
+  for line in lines {
+    keyword = line.text.cut('"').0
+    contents = unquote(line.text.trim_prefix(keyword))
+      else fail Malformed { line: line.number, problem: :bad_string }
+    if keyword.is_empty() {
+      edit field = fields.last() else fail Malformed { line: line.number, problem: :stray_string }
+      field.contents.extend(contents)
+    } else {
+      fields.push_back(Field { line: line.number, keyword: keyword.trim(), contents })
+    }
+  }
+
+  fields
+}
+
+fn take_wording(edit fields: Deque<Field>, line: Int) -> Wording {
+  context = take_field(edit fields, "msgctxt")
+  id = take_field(edit fields, "msgid") else fail Malformed { line, problem: :bad_entry }
+  Wording { key: MessageKey { context, id }, plural: take_field(edit fields, "msgid_plural") }
+}
+
+// Removes the first field and returns its text, if it has this keyword.
+fn take_field(edit fields: Deque<Field>, keyword: Str) -> Text? {
+  if (try fields.first()).keyword != keyword { return none }
+  field = try fields.pop_front()
+  text = field.contents.utf8() else fail Malformed { line: field.line, problem: :not_utf8 }
+  text
+}
+
+fn refuse_any(left_over: Deque<Field>) {
+  if left_over.first() is some(field) { refuse(field.line, :bad_entry) }
+}

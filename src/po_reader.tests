@@ -1,0 +1,110 @@
+import ./po_writer { write }
+
+const every_part = """
+  # French
+  msgid ""
+  msgstr ""
+  "Language: fr\\n"
+  "Plural-Forms: nplurals=2; plural=n>1;\\n"
+
+  #  Ask Zoé
+  # Unused plural form: "trois"
+  #. Translators: a
+  #: a.py:1
+  #, fuzzy, python-format
+  #| msgctxt ""
+  #| msgid "file"
+  msgctxt "disk"
+  msgid "%d file"
+  msgid_plural "%d files"
+  msgstr[0] "un"
+  msgstr[1] "deux"
+
+  #, fuzzy
+  #~| msgid "b"
+  #~ msgid "a"
+  #~ msgstr ""
+  #~ "x\\n"
+  #~ "y"
+
+  # msgid "commented out"
+
+  """
+
+test "a catalog is written back as it was read" {
+  catalog = read(every_part)
+  expect write(catalog) == every_part
+  expect catalog.entries.get(MessageKey { id: "a" }) == Entry {
+    message: Message {},
+    translation: Translation {
+      forms: ["x\ny"],
+      needs_review: true,
+      made_for: Wording { key: MessageKey { id: "b" } },
+    },
+    is_retired: true,
+  }
+}
+
+test "other tools' layouts mean the same" {
+  expect read("\u{feff}" + every_part.replace("\n", "\r\n")) == read(every_part)
+  expect read(every_part.replace("\n\n", "\n").trim()) == read(every_part)
+  expect read(every_part.replace("#~| ", "#~ #| ")) == read(every_part)
+  expect write(read("#: a:1 b:2\n#,x,\n#, fuzzy\nmsgid\"a\"\n  \"b\"\nmsgstr \"\\303\"\n\"\\251\""))
+    == "#: a:1\n#: b:2\n#, fuzzy, x\nmsgid \"ab\"\nmsgstr \"é\"\n"
+}
+
+expect read("") == Catalog {}
+
+// In each file, ' stands for a quote and ; for a line break.
+table Mistake    | file: Str                                         | line: Int | problem: Problem {
+  conflict       | "msgid 'a';<<<<<<< HEAD;msgstr 'b'"               | 2         | :bad_string
+  unclosed       | "msgid 'a';msgstr 'b"                             | 2         | :bad_string
+  latin_1        | `msgid 'a';msgstr '\351'`                         | 2         | :not_utf8
+  no_keyword     | "msgid 'a';msgstr 'b';# c;'d'"                    | 4         | :stray_string
+  no_msgid       | "msgstr 'b'"                                      | 1         | :bad_entry
+  no_msgstr      | "msgid 'a'"                                       | 1         | :bad_entry
+  two_msgstrs    | "msgid 'a';msgstr 'b';msgstr 'c'"                 | 3         | :bad_entry
+  no_plural      | "msgid 'a';msgstr[0] 'b'"                         | 2         | :bad_entry
+  skipped_form   | "msgid 'a';msgid_plural 'b';msgstr[0] 'c';msgstr[2] 'd'" | 4  | :bad_entry
+  bad_previous   | "#| msgid 'a';#| msgstr 'b';msgid 'c';msgstr ''"  | 2         | :bad_entry
+  half_retired   | "#~ msgid 'a';msgstr 'b'"                         | 2         | :partly_retired
+  retired_header | "#~ msgid '';#~ msgstr 'b'"                       | 1         | :retired_header
+  duplicate      | "msgid 'a';msgstr 'b';#~ msgid 'a';#~ msgstr 'c'" | 3         | :duplicate
+  two_headers    | "msgid '';msgstr 'b';msgid '';msgstr 'c'"         | 3         | :duplicate
+}
+
+test "a mistake is refused, with its line" {
+  mistake = each(Mistake.all)
+  _ = read(mistake.file.replace("'", "\"").replace(";", "\n")) catch e {
+    expect e == Malformed { line: mistake.line, problem: mistake.problem }
+    return
+  }
+
+  panic("the mistake was accepted")
+}
+
+expect read(concat(["#\n# ", [0xe9]])) fails Malformed { line: 2, problem: :not_utf8 }
+
+test "a damaged catalog is refused, or survives being written" (position: u16, byte: u8?) {
+  var file = copy every_part.bytes
+  index = Int(position) % file.size
+  if byte is some(value) { file[index] = value } else { _ = file.remove(index) }
+
+  catalog = read(file) catch _ { return }
+  expect read(write(catalog)) == catalog
+}
+
+test "any wording and any forms read back the same" (
+  wording: Wording,
+  made_for: Wording?,
+  form: Text,
+  is_retired: Bool,
+) {
+  if wording.key == header_key { return }
+
+  forms: List<Text> = if wording.plural is none { [form] } else { [form, "", form] }
+  translation = Translation { forms, unused_forms: [form], made_for }
+  entry = Entry { message: Message { plural: wording.plural }, translation, is_retired }
+  catalog = Catalog { entries: Map.of_pairs([(wording.key, entry)]) }
+  expect read(write(catalog)) == catalog
+}
