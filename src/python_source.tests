@@ -1,0 +1,41 @@
+fn calls_in(source: [u8]) -> List<Call> { PythonSource.scan(source, ["_"]).calls }
+
+fn arguments_in(source: [u8]) -> List<Text?> { calls_in(source).flat_map(call => call.arguments) }
+
+test "calls are found wherever they are, in the order of the source" {
+  source = """
+    @route(_("a"))
+    def f(x=self.i18n._("b")):
+        "_('in a string')"  # _("in a comment")
+        return f"\{_('c')}" if other("no") else [_("d") for _ in x]
+    """
+  expect arguments_in(source) == ["a", "b", "c", "d"]
+}
+
+test "a call has its first and last lines, however lines end" {
+  source = ["", "_(", "  'a'", ")"].join(each("\n", "\r\n", "\r"))
+  expect calls_in(source) == [Call { function: "_", line: 2, end_line: 4, arguments: ["a"] }]
+}
+
+test "only literal text is taken" {
+  expect arguments_in(`_("a" 'b', "c" + "d" + "e", r"\n", "\N{BULLET}\d")`)
+    == ["ab", "cde", `\n`, `•\d`]
+  expect arguments_in(`_(x, f"{x}", "%s" % x, "a" + x, b"a", 1, "\ud800")`)
+    == List<Text?>.filled(7, none)
+  expect arguments_in(`_("a", *rest, "b", key="c")`) == ["a"]
+}
+
+test "a file is read in the encoding that it declares" {
+  expect arguments_in(concat(["# coding: latin-1\n_('", [0xe9], "')"])) == ["é"]
+  expect arguments_in("\u{feff}_('é')") == ["é"]
+}
+
+test "what Python can't parse is refused" {
+  expect calls_in("x = 1\nprint 'a'") fails InvalidSource { line: 2, .. }
+  expect calls_in(concat(["\n\n\n_('", [0xe9], "')"])) fails InvalidSource { .. }
+  expect calls_in(each("# coding: nonsense", "# coding: hex", "\u{0}")) fails InvalidSource { .. }
+}
+
+test "a file that's nested too deeply is refused" {
+  expect calls_in(each("-", "x+", "(", "x.").repeat(100_000) + "x") fails InvalidSource { .. }
+}
