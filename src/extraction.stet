@@ -2,48 +2,84 @@
 import printf
 import ./catalog { Message, MessageKey, Messages, Wording, header_key }
 import ./keywords { Keyword, Position }
-import ./python_source { Call, PythonSource }
+import ./python_source { Call, Note, PythonSource }
 
 pub table Problem    | message: Str {
   not_literal        | "skipped a call whose message isn't literal text"
   empty              | "skipped an empty message, which gettext keeps for a catalog's header"
   reserved_character | `skipped a message with \0 or \4 in it, which gettext keeps for itself`
   other_plural       | "this message has another plural elsewhere, which is the one that's used"
+  stray_note         | "skipped a note for translators that isn't beside or above a message"
 }
 
 pub data Warning { line: Int, problem: Problem }
 
 pub type Extraction {
   keywords: Map<Text, Keyword>,
+  note_tag: Text,
+  added_notes: Set<(MessageKey, List<Text>)> = Set(),
   pub readonly messages: Messages = Map(),  // in the order of their first use
 }
 
-pub fn Extraction.new(own_keywords: [Keyword]) -> Extraction {
-  Extraction { keywords: keywords.with_standard(own_keywords) }
+pub fn Extraction.new(own_keywords: [Keyword], note_tag: Str) -> Extraction {
+  Extraction { keywords: keywords.with_standard(own_keywords), note_tag }
 }
 
 pub fn Extraction.add_file(edit self, name: Str, source: [u8]) -> List<Warning> {
-  scan = PythonSource.scan(source, @keywords.keys())
+  scan = PythonSource.scan(source, @keywords.keys(), @note_tag)
 
   // A catalog's references are separated by spaces.
   file = printf.replace_control_chars(name).replace(" ", "%20")
   var warnings = List<Warning>()
-  for call in scan.calls {
-    @add_call(call, "{file}:{call.line}") catch problem {
+  var notes_by_call = List.filled(scan.calls.size, List<Note>())
+  by_line = calls_by_line(scan.calls)
+  for note in scan.notes {
+    calls = calls_for(note, by_line)
+    if calls.is_empty() {
+      warnings.push(Warning { line: note.line, problem: :stray_note })
+    }
+
+    for index in calls { notes_by_call[index].push(note) }
+  }
+
+  for index, call in scan.calls {
+    @add_call(call, "{file}:{call.line}", notes_by_call[index]) catch problem {
       warnings.push(Warning { line: call.line, problem })
     }
   }
 
-  warnings
+  warnings.sorted_by(warning => warning.line)
 }
 
-fn Extraction.add_call(edit self, call: Call, reference: Str) {
+// Returns the indexes of the calls that have a part on each line.
+fn calls_by_line(calls: [Call]) -> Map<Int, List<Int>> {
+  var by_line = Map<Int, List<Int>>()
+  for index, call in calls {
+    for line in call.line..=call.end_line { by_line.get_or_insert(line, []).push(index) }
+  }
+
+  by_line
+}
+
+// A note is for the calls on its line of code, or else on the statement's next line that has any.
+fn calls_for(note: Note, by_line: Map<Int, List<Int>>) -> List<Int> {
+  for line in note.code_line..=note.statement_end {
+    if by_line.get(line) is some(calls) { return calls }
+  }
+
+  []
+}
+
+fn Extraction.add_call(edit self, call: Call, reference: Str, notes: [Note]) {
   keyword = @keywords.get(call.function) else panic("Python only reports the functions it's given")
   wording = wording_of(call, keyword)
   if wording.key == header_key { fail Problem.empty }
 
   edit message = @messages.get_or_insert(wording.key, Message {})
   if message.references.last() != reference { message.references.push(reference) }
+  for note in notes {
+    if @added_notes.add((wording.key, note.lines)) { message.notes.extend(note.lines) }
+  }
 
   // A catalog has one entry for a message that's used both with and without a plural.
   if message.plural is none { message.plural = wording.plural }

@@ -1,5 +1,5 @@
 fn extract(source: Str, own_keywords: [Keyword] = []) -> (Messages, List<Warning>) {
-  var extraction = Extraction.new(own_keywords)
+  var extraction = Extraction.new(own_keywords, "Translators:")
   warnings = extraction.add_file("a.py", source)
   (extraction.messages, warnings)
 }
@@ -26,7 +26,7 @@ test "the team's own function is found" {
 }
 
 test "a message has one reference for each line that uses it" {
-  var extraction = Extraction.new([])
+  var extraction = Extraction.new([], "Translators:")
   _ = extraction.add_file("a.py", "_('a') + _('a')\n_('a')")
   _ = extraction.add_file("my app/b\n.py", "_('a')")
   expect extraction.messages.values()
@@ -51,4 +51,61 @@ test "a call that can't go in a catalog is skipped, with a warning" {
   )
   (messages, warnings) = extract(source)
   expect messages.is_empty() and warnings == [Warning { line: 1, problem }]
+}
+
+// Returns each message's text and then its notes, with a | between lines.
+fn notes_in(source: Str) -> List<Text> {
+  extract(source).0.map((key, message) => ([key.id] + message.notes).join("|"))
+}
+
+test "a note runs from its tag to the end of its comment lines" {
+  source = """
+    # Not for them.
+    # TRANSLATORS: one
+    #
+    #   two
+
+    # Nor this.
+    x = _("a"), _("b")
+    y = _("c"), "# Translators: in a string"
+    """
+  expect notes_in(source) == ["a|TRANSLATORS: one||two", "b|TRANSLATORS: one||two", "c"]
+}
+
+test "a note beside code isn't for the next statement" {
+  source = """
+    _("a")  # Translators: one
+            # two
+    # Not for them.
+    _("b")  # Translators: three
+    _("c")  # Nor this.
+    """
+  expect notes_in(source) == ["a|Translators: one|two", "b|Translators: three", "c"]
+}
+
+test "a note is for the nearest message of a long statement" {
+  source = """
+    # Translators: one
+    field = Field(
+        _("a"),
+        _("b"),
+        help=_(
+            # Translators: two
+            "c"
+        ),
+    )
+    """
+  expect notes_in(source) == ["a|Translators: one", "b", "c|Translators: two"]
+}
+
+test "a message gets each of its notes once" {
+  source = "_('a') # Translators: 1\n_('a') # Translators: 2\n_('a') # Translators: 1"
+  expect notes_in(source) == ["a|Translators: 1|Translators: 2"]
+}
+
+test "a note that's near no message gets a warning" {
+  source = "# Translators: one\ndef f():\n  _('a')\n# Translators: two"
+  expect notes_in(source) == ["a"]
+  expect extract(source).1
+    == [Warning { line: 1, problem: :stray_note }, Warning { line: 4, problem: :stray_note }]
 }

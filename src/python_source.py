@@ -1,28 +1,32 @@
 """The Python side of python_source.stet."""
 import ast
 import importlib.util
+import io
 import re
+import tokenize
 import warnings
 
-from stet import Call, InvalidSource, Scan
+from stet import Call, InvalidSource, Note, Scan
 
 # The parser's warnings, such as for an unknown escape, are none of this program's business.
 warnings.simplefilter("ignore")
 
 SURROGATE = re.compile("[\ud800-\udfff]")
+LAYOUT_TOKENS = {tokenize.NL, tokenize.INDENT, tokenize.DEDENT, tokenize.ENDMARKER}
 
 
-def scan(source, functions):
+def scan(source, functions, note_tag):
     try:
         text = importlib.util.decode_source(source)
         tree = ast.parse(text)
+        notes = find_notes(text, note_tag.lower())
     except SyntaxError as error:
         raise InvalidSource(error.lineno or None, error.msg)
-    except (ValueError, LookupError) as error:  # The bytes don't fit the file's encoding.
+    except (ValueError, LookupError, tokenize.TokenError) as error:  # The first two come from decoding.
         raise InvalidSource(None, str(error))
     except (RecursionError, MemoryError):
         raise InvalidSource(None, "it's nested too deeply for Python's parser")
-    return Scan(find_calls(tree, set(functions)))
+    return Scan(find_calls(tree, set(functions)), notes)
 
 
 def find_calls(tree, functions):
@@ -60,3 +64,34 @@ def literal_text(node):
             case _:
                 return None
     return "".join(pieces)
+
+
+def find_notes(text, tag):
+    if tag not in text.lower():
+        return []  # Tokenizing is slow, and most files have no notes.
+
+    notes = []
+    above_code, in_statement = [], []  # The notes whose code_line or statement_end is yet to come.
+    last_code_line = 0
+    continuation = None  # Where a comment has to start, to continue the last note.
+    for token in tokenize.generate_tokens(io.StringIO(text).readline):
+        line, column = token.start
+        if token.type == tokenize.COMMENT:
+            words = SURROGATE.sub("\ufffd", token.string.lstrip("#").strip())
+            is_beside_code = line == last_code_line
+            if words.lower().startswith(tag):
+                notes.append({"lines": [], "line": line, "code_line": line, "statement_end": line})
+                (in_statement if is_beside_code else above_code).append(notes[-1])
+            elif is_beside_code or token.start != continuation:
+                continue
+            notes[-1]["lines"].append(words)
+            continuation = (line + 1, column)
+        elif token.type == tokenize.NEWLINE:
+            while in_statement:
+                in_statement.pop()["statement_end"] = line
+        elif token.type not in LAYOUT_TOKENS:
+            last_code_line = token.end[0]
+            while above_code:
+                above_code[-1]["code_line"] = line
+                in_statement.append(above_code.pop())
+    return [Note(**fields) for fields in notes]

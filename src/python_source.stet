@@ -8,11 +8,19 @@ pub data Call {
   arguments: List<Text?>,  // the positional ones, with none for any that isn't literal text
 }
 
-pub data Scan { calls: List<Call> }  // in the order of the source
+// A comment for translators, with those that continue it.
+pub data Note {
+  lines: List<Text>,
+  line: Int,
+  code_line: Int,  // the line that it's beside or above
+  statement_end: Int,  // where that line's statement ends, leaving out any block below it
+}
+
+pub data Scan { calls: List<Call>, notes: List<Note> }  // in the order of the source
 
 pub data InvalidSource { line: Int?, message: Text }
 
 pub port PythonSource {
-  // Finds the calls to functions that have these names.
-  scan(source: [u8], functions: [Text]) readonly -> Scan fails InvalidSource
+  // Finds the calls to functions that have these names, and the comments that begin with the tag.
+  scan(source: [u8], functions: [Text], note_tag: Str) readonly -> Scan fails InvalidSource
 }

@@ -1,4 +1,4 @@
-fn calls_in(source: [u8]) -> List<Call> { PythonSource.scan(source, ["_"]).calls }
+fn calls_in(source: [u8]) -> List<Call> { PythonSource.scan(source, ["_"], "Translators:").calls }
 
 fn arguments_in(source: [u8]) -> List<Text?> { calls_in(source).flat_map(call => call.arguments) }
 
