@@ -36,3 +36,13 @@ pub data Catalog {
 
 // A PO file keeps its header in the entry with this key, so no message may have it.
 pub const header_key = MessageKey { id: "" }
+
+// How many plural forms a language has. No real one has more than six.
+pub type PluralCount = Int where 1 <= it <= 255
+
+pub fn Translation.has_text(self) -> Bool { @forms.any(form => not form.is_empty()) }
+
+// Whether a translator has written anything here.
+pub fn Translation.has_work(self) -> Bool {
+  @has_text() or not @unused_forms.is_empty() or not @comments.is_empty()
+}
