@@ -1,0 +1,29 @@
+fn header(text: Str) -> Entry {
+  Entry { message: Message {}, translation: Translation { forms: [text] } }
+}
+
+const utf8 = "Content-Type: text/plain; charset=UTF-8\n"
+
+expect plural_count(header("Language: pl\nplural-forms: nplurals = 3 ; plural=n==1?0:1;\n")) == 3
+expect plural_count(header("Language: de\n")) == 2
+
+test "a count of plural forms that can't be right is refused" {
+  count =
+    each("", "nplurals=INTEGER", "nplurals=0", "nplurals=256", "nplurals=99999999999999999999")
+  expect plural_count(header("Plural-Forms: {count}; plural=0;\n")) fails :bad_plural_count
+}
+
+test "a header that says UTF-8 is left alone" {
+  existing = header("Language: fr\nContent-Type: text/plain; charset=utf-8\n")
+  expect declaring_utf8(existing) == existing
+}
+
+test "a header that says ASCII or nothing is changed to say UTF-8" {
+  charset = each("", "; charset=ASCII", "; charset=CHARSET")
+  expect declaring_utf8(header("A: b\nContent-Type: text/plain{charset}\n"))
+    == header("A: b\n{utf8}")
+  expect declaring_utf8(header("A: b")) == header("{utf8}A: b")
+  expect declaring_utf8(none) == header(utf8)
+}
+
+expect declaring_utf8(header("Content-Type: text/plain; charset=KOI8-R\n")) fails :other_charset
