@@ -12,7 +12,7 @@ pub data Call {
 pub data Note {
   lines: List<Text>,
   line: Int,
-  code_line: Int,  // the line that it's beside or above
+  code_line: Int,      // the line that it's beside or above
   statement_end: Int,  // where that line's statement ends, leaving out any block below it
 }
 

@@ -1,0 +1,31 @@
+// Works out what one catalog's file should become.
+import ./catalog { Catalog, Messages }
+import ./header
+import ./merge { merge }
+import ./po_reader
+import ./po_writer
+
+pub data Update {
+  // This is none if the catalog is up to date, so that the file keeps its translator's layout.
+  new_file: Text?,
+}
+
+pub fn plan(file: [u8], messages: Messages) -> Update {
+  before = po_reader.read(file)
+  after = updated(before, messages)
+  Update { new_file: if after == before { none } else { write_checked(after) } }
+}
+
+fn updated(before: Catalog, messages: Messages) -> Catalog {
+  new_header = header.declaring_utf8(before.header)
+  entries = merge(before.entries, messages, header.plural_count(new_header))
+  Catalog { ..before, header: new_header, entries }
+}
+
+// The rules are about the merged catalog, so they only hold of a file that says just the same.
+fn write_checked(catalog: Catalog) -> Text {
+  file = po_writer.write(catalog)
+  read_back = po_reader.read(file) catch _ { panic("the updated catalog can't be read back") }
+  if read_back != catalog { panic("the updated catalog reads back differently") }
+  file
+}
