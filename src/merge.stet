@@ -2,19 +2,19 @@
 import ./catalog {
   Entries, Entry, Message, MessageKey, Messages, PluralCount, Translation, Wording,
 }
+import ./pairing { Predecessors }
 
 // Returns the source's messages in their order, and then the retired entries in theirs.
 pub fn merge(before: Entries, messages: Messages, plural_count: PluralCount) -> Entries {
+  predecessors = Predecessors(before, messages)
   var merged = Entries()
   for key, message in messages {
-    has_plural = message.plural is not none
-    translation = match before.get(key) {
-      some(entry) if entry.message.plural == message.plural => entry.translation
-      some(entry) => carry_over(key, entry, has_plural, plural_count)
-      none => Translation { forms: List.filled(if has_plural { plural_count } else { 1 }, "") }
+    origin = if before.has(key) { some(key) } else { predecessors.find(key) }
+    wording = Wording { key, plural: message.plural }
+    merged[key] = Entry {
+      message,
+      translation: translation_for(wording, before, origin, plural_count),
     }
-
-    merged[key] = Entry { message, translation }
   }
 
   for key, entry in before {
@@ -22,6 +22,23 @@ pub fn merge(before: Entries, messages: Messages, plural_count: PluralCount) -> 
   }
 
   merged
+}
+
+// Returns the translation that a message starts with. `origin` is the entry to take it from, if
+// any.
+fn translation_for(
+  wording: Wording,
+  before: Entries,
+  origin: MessageKey?,
+  plural_count: PluralCount,
+) -> Translation {
+  has_plural = wording.plural is not none
+  key = origin
+    else return Translation { forms: List.filled(if has_plural { plural_count } else { 1 }, "") }
+
+  entry = before[key]
+  if wording == (Wording { key, plural: entry.message.plural }) { return entry.translation }
+  carry_over(key, entry, has_plural, plural_count)
 }
 
 // The notes and references go, since they describe source that's no longer there.

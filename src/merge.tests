@@ -95,3 +95,54 @@ test "a message that loses its plural keeps the other forms in comments" {
 test "a blank translation has nothing to review" {
   expect merged(merged("", ["file/files"]), ["file"]) == "msgid 'file'\nmsgstr ''"
 }
+
+test "a reworded message gets its predecessor's translation for review, and the old entry stays" {
+  expect merged("# Formal\nmsgid 'Save file'\nmsgstr 'Zapisz'", ["Save a file"]) == """
+    # Formal
+    #, fuzzy
+    #| msgid 'Save file'
+    msgid 'Save a file'
+    msgstr 'Zapisz'
+
+    # Formal
+    #~ msgid 'Save file'
+    #~ msgstr 'Zapisz'
+    """
+}
+
+test "a message that's split by context needs review in each" {
+  expect merged("msgid 'May'\nmsgstr 'Maj'", ["month|May", "|May"]) == """
+    #, fuzzy
+    #| msgid 'May'
+    msgctxt 'month'
+    msgid 'May'
+    msgstr 'Maj'
+
+    #, fuzzy
+    #| msgid 'May'
+    msgctxt ''
+    msgid 'May'
+    msgstr 'Maj'
+
+    #~ msgid 'May'
+    #~ msgstr 'Maj'
+    """
+}
+
+test "a second rewording shows the wording that was last reviewed" {
+  once = merged("msgid 'Save file'\nmsgstr 'Zapisz'", ["Save a file"])
+  expect merged(once, ["Save a file!"]).starts_with("#, fuzzy\n#| msgid 'Save file'\n")
+
+  reviewed = once.replace("#, fuzzy\n", "")
+  expect merged(reviewed, ["Save a file!"]).starts_with("#, fuzzy\n#| msgid 'Save a file'\n")
+}
+
+test "undoing a rewording brings back the reviewed translation" {
+  original = "msgid 'Save file'\nmsgstr 'Zapisz'"
+  expect merged(merged(original, ["Save a file"]), ["Save file"]).starts_with(original)
+}
+
+test "a suggestion that a translator has cleared isn't made again" {
+  cleared = "msgid 'Page 2'\nmsgstr ''\n\n#~ msgid 'Page 1'\n#~ msgstr 'Strona 1'"
+  expect merged(cleared, ["Page 2"]) == cleared
+}

@@ -1,0 +1,49 @@
+// Finds the entry that a reworded message used to have. This only proposes: whatever it picks,
+// merge.stet marks the translation for review and keeps the old entry.
+import unicode
+import ./catalog { Entries, MessageKey, Messages }
+import ./similarity { Pattern, Similarity }
+
+const lightly_reworded: Similarity = 700_000
+
+data Candidate { key: MessageKey, text: List<Char>, is_reviewed: Bool, was_in_use: Bool }
+
+// The translated entries whose messages aren't in the source.
+pub type Predecessors { candidates: List<Candidate> }
+
+pub fn Predecessors.new(entries: Entries, messages: Messages) -> Predecessors {
+  var candidates = List<Candidate>()
+  for key, entry in entries {
+    if messages.has(key) or not entry.translation.has_text() { continue }
+    candidates.push(Candidate {
+      key,
+      text: comparable_text(key),
+      is_reviewed: not entry.translation.needs_review,
+      was_in_use: not entry.is_retired,
+    })
+  }
+
+  Predecessors { candidates }
+}
+
+// Returns the key of the closest wording, if it's close enough. Several messages may have the same
+// predecessor, as when one is split by context.
+pub fn Predecessors.find(self, key: MessageKey) -> MessageKey? {
+  pattern = Pattern(comparable_text(key))
+  var closest = List<Int>(), least = lightly_reworded
+  for index, candidate in @candidates {
+    similarity = pattern.similarity(candidate.text, least) else continue
+    if similarity > least { closest.clear() }
+    least = similarity
+    closest.push(index)
+  }
+
+  @candidates[try closest.min_by(index => @candidates[index].drawbacks(key))].key
+}
+
+// What counts against one of several equally close candidates, most important first.
+fn Candidate.drawbacks(self, key: MessageKey) -> (Bool, Bool, Bool, Bool) {
+  (@key.context != key.context, @key.id != key.id, not @is_reviewed, not @was_in_use)
+}
+
+fn comparable_text(key: MessageKey) -> List<Char> { unicode.lower(key.id).char_list() }
