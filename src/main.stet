@@ -3,6 +3,7 @@
 // Extracts the messages from the Python files below SOURCE, and merges them into each catalog.
 import cli
 import io
+import printf
 import system
 import ./catalog { Messages }
 import ./extraction { Extraction }
@@ -107,13 +108,19 @@ fn main() -> u8 {
     return 1
   }
 
-  var exit_code: u8 = 0
+  // Nothing is printed until the end, so that a closed pipe can't stop the saves partway.
+  var exit_code: u8 = 0, reports = ""
   for plan in plans {
     save(plan) catch e {
       print_problem("couldn't save {e.unquoted()}")
       exit_code = 3
+      continue
     }
+
+    reports.add("{printf.replace_control_chars(plan.file.text())}: {plan.update.report}")
   }
+
+  io.write_stdout(reports) catch e { return io.report(3, "msgupdate: the report was lost: {e}") }
 
   exit_code
 }

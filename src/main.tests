@@ -1,6 +1,7 @@
 // These tests run the real main on a simulated machine.
 import server/scenarios {
-  CommandResult, check_all_or_nothing, check_concurrent, read_file, run_command, write_file,
+  CommandResult, check_all_or_nothing, check_concurrent, main_host, read_file, run_command,
+  write_file,
 }
 
 const header_entry = """
@@ -55,6 +56,34 @@ test "a catalog is updated, and a second run leaves it as it is" with scenarios 
     for command in ["app fr.po", "app fr.po", "./app/ fr.po"] {
       expect run_command(command).exit_code == 0 and read_file("fr.po") == updated_french
     }
+  })
+}
+
+test "each catalog gets its own report" with scenarios {
+  with_project(() => {
+    write_file("de.po", "msgid \"Quit!\"\nmsgstr \"Beenden\"")
+    stdout = """
+      fr.po: 1 new, 0 doubtful, 1 retired, 0 restored
+        new       "Quit"
+        retired   "Print"
+      de.po: 1 new, 1 doubtful, 1 retired, 0 restored
+        new       "Open"
+        doubtful  "Quit" (was "Quit!")
+        retired   "Quit!"
+
+      """
+    expect run_command("app fr.po de.po") == CommandResult { stdout }
+  })
+}
+
+test "a catalog that can't be saved isn't reported, and the others are still saved" with scenarios {
+  with_project(() => {
+    write_file("de.po", "")
+    main_host().edit_disk(disk => { disk.failing_changes = [0] })
+    result = run_command("app de.po fr.po")
+    expect result.exit_code == 3 and result.stderr.starts_with("msgupdate: couldn't save de.po: ")
+    expect result.stdout.starts_with("fr.po: ") and not result.stdout.contains("de.po")
+    expect read_file("de.po") == "" and read_file("fr.po") == updated_french
   })
 }
 

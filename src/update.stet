@@ -4,16 +4,21 @@ import ./header
 import ./merge { merge }
 import ./po_reader
 import ./po_writer
+import ./report
 
 pub data Update {
   // This is none if the catalog is up to date, so that the file keeps its translator's layout.
   new_file: Text?,
+  report: Text,
 }
 
 pub fn plan(file: [u8], messages: Messages) -> Update {
   before = po_reader.read(file)
   after = updated(before, messages)
-  Update { new_file: if after == before { none } else { write_checked(after) } }
+  Update {
+    new_file: if after == before { none } else { write_checked(after) },
+    report: report.describe(before.entries, after.entries),
+  }
 }
 
 fn updated(before: Catalog, messages: Messages) -> Catalog {

@@ -1,0 +1,62 @@
+// Lists what an update leaves for a catalog's translators.
+import printf
+import ./catalog { Entries, Entry, Wording }
+import ./quoting { quote }
+
+type Status = new | doubtful | retired | restored
+
+data Item { status: Status, description: Text }
+
+// Returns a line of totals, and then a line for each message.
+pub fn describe(before: Entries, after: Entries) -> Text {
+  items = items_of(before, after)
+  totals = Status.all.map(status => "{items.count(item => item.status == status)} {status.name}")
+  var report = totals.join(", ") + "\n"
+  for item in items.sorted_by(item => Int(item.status)) {
+    report.add(
+      "  {item.status.name.pad_end(8)}  {printf.replace_control_chars(item.description)}\n"
+    )
+  }
+
+  report
+}
+
+fn items_of(before: Entries, after: Entries) -> List<Item> {
+  var items = List<Item>()
+  for key, entry in after {
+    status = status_in_use(before.get(key), entry) else continue
+    var description = describe_wording(Wording { key, plural: entry.message.plural })
+    if status is :doubtful and entry.translation.made_for is some(earlier) {
+      description.add(" (was {describe_wording(earlier)})")
+    }
+
+    items.push(Item { status, description })
+  }
+
+  // An entry that nobody worked on is dropped, so it's only in `before`.
+  for key, entry in before {
+    if entry.is_retired or after.get(key)?.is_retired == false { continue }
+    description = describe_wording(Wording { key, plural: entry.message.plural })
+    items.push(Item { status: :retired, description })
+  }
+
+  items
+}
+
+// A doubtful translation is listed on every run until it's reviewed, and the rest only once.
+fn status_in_use(before: Entry?, entry: Entry) -> Status? {
+  if entry.is_retired { return none }
+  if entry.translation.needs_review { return :doubtful }
+  if before is some(was) and not was.is_retired and was.message.plural == entry.message.plural {
+    return none
+  }
+
+  if entry.translation.has_text() { :restored } else { :new }
+}
+
+fn describe_wording(wording: Wording) -> Text {
+  var description = quote(wording.key.id)
+  if wording.plural is some(plural) { description.add(" / {quote(plural)}") }
+  if wording.key.context is some(context) { description.add(" in {quote(context)}") }
+  description
+}
