@@ -1,4 +1,4 @@
-// msgupdate SOURCE CATALOG...
+// msgupdate [OPTIONS] SOURCE CATALOG...
 //
 // Extracts the messages from the Python files below SOURCE, and merges them into each catalog.
 import cli
@@ -8,19 +8,29 @@ import system
 import ./catalog { Messages }
 import ./extraction { Extraction }
 import ./header
+import ./keywords { Keyword }
 import ./po_reader
 import ./python_source { InvalidSource }
 import ./update { Update }
 
 // Merges the messages in a folder of Python source into gettext catalogs.
 data Options {
-  source: cli.File,        // the folder to search for .py files
-  catalogs: CatalogFiles,  // the .po files to update
+  source: cli.File,                 // the folder to search for .py files
+  catalogs: CatalogFiles,           // the .po files to update
+  keywords: List<Keyword>,          // another translation function, as in tr or tr:1c,2,3
+  note_tag: Text = "Translators:",  // what a comment for translators begins with
+  dry_run: Bool,                    // list the changes without saving them
 }
 
 type CatalogFiles = List<cli.File> where it.size > 0
 
-Options is cli.Cli { source as "SOURCE", catalogs as "CATALOG" }
+Options is cli.Cli {
+  source as "SOURCE",
+  catalogs as "CATALOG",
+  keywords as "-k --keyword SPEC",
+  note_tag as "--note-tag TAG",
+  dry_run as "-n --dry-run"
+}
 
 // What's wrong with a file, for the user.
 data Failure { message: Text }
@@ -38,7 +48,7 @@ fn read_messages(options: Options) -> Messages {
     fail Failure { message: "{options.source.text()}: there are no .py files" }
   }
 
-  var extraction = Extraction.new([], "Translators:")
+  var extraction = Extraction.new(options.keywords, options.note_tag)
   for file in files {
     name = "{options.source.text().trim_suffix("/")}/{file.name}"
     warnings = extraction.add_file(file.name, io.read(file.path)) catch InvalidSource(e) {
@@ -97,8 +107,8 @@ fn save(plan: Plan) {
   })
 }
 
-fn main() -> u8 {
-  options = cli.read<Options>("msgupdate") catch e { return cli.report(e) }
+// Returns the exit code.
+fn run(options: Options) -> u8 {
   plans = plan_catalogs(options) catch e {
     print_problem(match e {
       Failure { message } => message
@@ -111,10 +121,12 @@ fn main() -> u8 {
   // Nothing is printed until the end, so that a closed pipe can't stop the saves partway.
   var exit_code: u8 = 0, reports = ""
   for plan in plans {
-    save(plan) catch e {
-      print_problem("couldn't save {e.unquoted()}")
-      exit_code = 3
-      continue
+    if not options.dry_run {
+      save(plan) catch e {
+        print_problem("couldn't save {e.unquoted()}")
+        exit_code = 3
+        continue
+      }
     }
 
     reports.add("{printf.replace_control_chars(plan.file.text())}: {plan.update.report}")
@@ -123,4 +135,9 @@ fn main() -> u8 {
   io.write_stdout(reports) catch e { return io.report(3, "msgupdate: the report was lost: {e}") }
 
   exit_code
+}
+
+fn main() -> u8 {
+  options = cli.read<Options>("msgupdate") catch e { return cli.report(e) }
+  run(options)
 }

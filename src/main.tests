@@ -137,8 +137,39 @@ test "a mistake stops the run before anything is written" with scenarios {
   })
 }
 
-test "a catalog has to be named" with scenarios {
-  with_project(() => { expect run_command("app").exit_code == 2 })
+test "a wrong command line is refused" with scenarios {
+  with_project(() => {
+    expect run_command(each("app", "app fr.po -k tr:0")).exit_code == 2
+  })
+}
+
+test "a dry run lists the same changes, and saves nothing" with scenarios {
+  with_project(() => {
+    dry_run = run_command("--dry-run app fr.po")
+    expect read_file("fr.po") == french
+    expect dry_run == run_command("app fr.po")
+  })
+}
+
+test "a team can name its own functions and its own tag" with scenarios {
+  with_project(() => {
+    write_file("own/a.py", "# i18n: short\ntr('a')\ntrn(n, 'b', 'bs', 'c')")
+    write_file("ja.po", "msgid \"\"\nmsgstr \"Plural-Forms: nplurals=1; plural=0;\"")
+    expect run_command("own ja.po -k tr -k trn:2,3,4c --note-tag i18n:").exit_code == 0
+    expect (read_file("ja.po") else "").ends_with("""
+      #. i18n: short
+      #: a.py:2
+      msgid "a"
+      msgstr ""
+
+      #: a.py:3
+      msgctxt "c"
+      msgid "b"
+      msgid_plural "bs"
+      msgstr[0] ""
+
+      """)
+  })
 }
 
 test "whatever fails, a catalog is the old one or the new one" with scenarios {
