@@ -11,6 +11,7 @@ import ./header
 import ./keywords { Keyword }
 import ./po_reader
 import ./python_source { InvalidSource }
+import ./source_tree
 import ./update { Update }
 
 // Merges the messages in a folder of Python source into gettext catalogs.
@@ -19,6 +20,7 @@ data Options {
   catalogs: CatalogFiles,           // the .po files to update
   keywords: List<Keyword>,          // another translation function, as in tr or tr:1c,2,3
   note_tag: Text = "Translators:",  // what a comment for translators begins with
+  exclusions: List<Text>,           // source to leave out, as in a .gitignore file
   dry_run: Bool,                    // list the changes without saving them
 }
 
@@ -29,6 +31,7 @@ Options is cli.Cli {
   catalogs as "CATALOG",
   keywords as "-k --keyword SPEC",
   note_tag as "--note-tag TAG",
+  exclusions as "-x --exclude PATTERN",
   dry_run as "-n --dry-run"
 }
 
@@ -42,15 +45,19 @@ fn print_problem(message: Str) { Log.line("msgupdate: {system.unquoted_line(mess
 
 // A file that's skipped would have its messages retired, so one that can't be read stops the run.
 fn read_messages(options: Options) -> Messages {
-  entries = io.walk(options.source.path(), _ => true)
-  files = entries.filter(entry => entry.stat.kind is :file and entry.name.ends_with(".py"))
-  if files.is_empty() {
+  folder = options.source.text().trim_suffix("/")
+  tree = source_tree.find(options.source.path(), options.exclusions)
+  for link in tree.links {
+    print_problem("{folder}/{link.name}: warning: skipped a symbolic link")
+  }
+
+  if tree.files.is_empty() {
     fail Failure { message: "{options.source.text()}: there are no .py files" }
   }
 
   var extraction = Extraction.new(options.keywords, options.note_tag)
-  for file in files {
-    name = "{options.source.text().trim_suffix("/")}/{file.name}"
+  for file in tree.files {
+    name = "{folder}/{file.name}"
     warnings = extraction.add_file(file.name, io.read(file.path)) catch InvalidSource(e) {
       place = if e.line is some(line) { "{name}:{line}" } else { name }
       fail Failure { message: "{place}: {e.message}" }

@@ -113,6 +113,14 @@ test "a warning doesn't stop the run" with scenarios {
   })
 }
 
+test "a file that's excluded isn't parsed" with scenarios {
+  with_project(() => {
+    write_file("app/old/a.py", "print 'Python 2'")
+    expect run_command("app fr.po --exclude old").exit_code == 0
+      and read_file("fr.po") == updated_french
+  })
+}
+
 table Mistake | command: Str         | message: Str {
   no_source   | "ap fr.po"           | "ap: no such file or folder"
   no_python   | "docs fr.po"         | "docs: there are no .py files"
