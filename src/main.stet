@@ -14,6 +14,9 @@ import ./python_source { InvalidSource }
 import ./source_tree
 import ./update { Update }
 
+claim never uses files except [files.read, save]
+claim never uses save except [run]
+
 // Merges the messages in a folder of Python source into gettext catalogs.
 data Options {
   source: cli.File,                 // the folder to search for .py files
@@ -116,6 +119,9 @@ fn save(plan: Plan) {
 
 // Returns the exit code.
 fn run(options: Options) -> u8 {
+  claim if options.dry_run { save never called }
+  claim before save(_) { plan_catalogs returned _ }
+
   plans = plan_catalogs(options) catch e {
     print_problem(match e {
       Failure { message } => message

@@ -3,12 +3,27 @@ import ./catalog {
   Entries, Entry, Message, MessageKey, Messages, PluralCount, Translation, Wording,
 }
 import ./pairing { Predecessors }
+import ./rules
 
 // Returns the source's messages in their order, and then the retired entries in theirs.
 pub fn merge(before: Entries, messages: Messages, plural_count: PluralCount) -> Entries {
+  claim rules.loses_nothing(before, result)
+  claim rules.marks_all_doubts(before, result)
+  claim rules.leaves_the_rest(before, messages, result)
+
+  // Together these say that a second merge changes nothing.
+  claim rules.is_up_to_date(result, messages)
+  claim if rules.is_up_to_date(before, messages) { result == before }
+
   predecessors = Predecessors(before, messages)
   var merged = Entries()
   for key, message in messages {
+    invariant every done, _ in merged { messages.has(done) }
+    invariant every done, wanted in messages {
+      _rest.has(done)
+        or (merged.get(done) is some(now) and is_merged(before.get(done), wanted, now))
+    }
+
     origin = if before.has(key) { some(key) } else { predecessors.find(key) }
     wording = Wording { key, plural: message.plural }
     merged[key] = Entry {
@@ -18,10 +33,44 @@ pub fn merge(before: Entries, messages: Messages, plural_count: PluralCount) -> 
   }
 
   for key, entry in before {
+    invariant every done, now in merged {
+      messages.has(done) or (before.get(done) is some(was) and is_retired_from(was, now))
+    }
+
+    invariant every done, wanted in messages {
+      merged.get(done) is some(now) and is_merged(before.get(done), wanted, now)
+    }
+
+    invariant every done, was in before {
+      _rest.has(done) or merged.has(done) or rules.is_untouched(was.translation)
+    }
+
     if not messages.has(key) and entry.translation.has_work() { merged[key] = retire(entry) }
   }
 
   merged
+}
+
+// What the rules ask of the entry for one of the source's messages.
+spec fn is_merged(before: Entry?, message: Message, now: Entry) -> Bool {
+  now.message == message
+    and not now.is_retired
+    and is_fair_translation(before, message.plural, now.translation)
+}
+
+spec fn is_fair_translation(before: Entry?, plural: Text?, now: Translation) -> Bool {
+  is_marked = now.needs_review or rules.is_blank(now)
+  match before {
+    none => is_marked
+    some(was) if was.message.plural == plural => now == was.translation
+    some(was) => is_marked and rules.keeps_work(was.translation, now)
+  }
+}
+
+spec fn is_retired_from(was: Entry, now: Entry) -> Bool {
+  rules.is_properly_retired(now)
+    and now.translation == was.translation
+    and now.message.plural == was.message.plural
 }
 
 // Returns the translation that a message starts with. `origin` is the entry to take it from, if
@@ -32,6 +81,10 @@ fn translation_for(
   origin: MessageKey?,
   plural_count: PluralCount,
 ) -> Translation {
+  claim if origin == wording.key or not before.has(wording.key) {
+    is_fair_translation(before.get(wording.key), wording.plural, result)
+  }
+
   has_plural = wording.plural is not none
   key = origin
     else return Translation { forms: List.filled(if has_plural { plural_count } else { 1 }, "") }
@@ -53,6 +106,9 @@ fn carry_over(
   has_plural: Bool,
   plural_count: PluralCount,
 ) -> Translation {
+  claim rules.keeps_work(entry.translation, result)
+  claim result.needs_review or rules.is_blank(result)
+
   var carried = copy entry.translation
   if has_plural {
     carried.forms.grow_to(plural_count, "")

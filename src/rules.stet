@@ -1,0 +1,63 @@
+// The rules of NOTES.md, as merge.stet's claims use them. They call none of the code that they
+// judge.
+import ./catalog { Entries, Entry, Message, MessageKey, Messages, Translation }
+
+pub spec fn is_blank(translation: Translation) -> Bool {
+  every form in translation.forms { form == "" }
+}
+
+pub spec fn is_untouched(translation: Translation) -> Bool {
+  is_blank(translation) and translation.unused_forms.size == 0 and translation.comments.size == 0
+}
+
+// Everything that a translator wrote in `was` is still in `now`.
+pub spec fn keeps_work(was: Translation, now: Translation) -> Bool {
+  now.comments == was.comments
+    and (every form in was.forms {
+      form == "" or now.forms.has(form) or now.unused_forms.has(form)
+    })
+    and (every form in was.unused_forms { now.unused_forms.has(form) })
+}
+
+// No translation is lost, and each stays under the message that it was for.
+pub spec fn loses_nothing(before: Entries, after: Entries) -> Bool {
+  every key, was in before {
+    is_untouched(was.translation)
+      or (after.get(key) is some(now) and keeps_work(was.translation, now.translation))
+  }
+}
+
+// A translation that isn't marked for review was already there, unmarked, for the very same
+// wording.
+pub spec fn marks_all_doubts(before: Entries, after: Entries) -> Bool {
+  every key, now in after {
+    now.translation.needs_review
+      or is_blank(now.translation)
+      or (before.get(key) is some(was)
+        and was.message.plural == now.message.plural
+        and was.translation == now.translation)
+  }
+}
+
+// A message whose wording is the same keeps its translation as it is, so no review is wasted.
+pub spec fn leaves_the_rest(before: Entries, messages: Messages, after: Entries) -> Bool {
+  every key, message in messages {
+    if before.get(key) is some(was) and was.message.plural == message.plural {
+      after.get(key)?.translation == was.translation
+    }
+  }
+}
+
+pub spec fn is_properly_retired(entry: Entry) -> Bool {
+  entry.is_retired
+    and not is_untouched(entry.translation)
+    and entry.message.notes.size == 0
+    and entry.message.references.size == 0
+}
+
+// Every message has an entry that's in use, and every other entry is retired.
+pub spec fn is_up_to_date(entries: Entries, messages: Messages) -> Bool {
+  (every key, message in messages {
+    entries.get(key) is some(entry) and entry.message == message and not entry.is_retired
+  }) and (every key, entry in entries { messages.has(key) or is_properly_retired(entry) })
+}
