@@ -5,6 +5,7 @@ import ./merge { merge }
 import ./po_reader
 import ./po_writer
 import ./report
+import ./rules
 
 pub data Update {
   // This is none if the catalog is up to date, so that the file keeps its translator's layout.
@@ -13,6 +14,16 @@ pub data Update {
 }
 
 pub fn plan(file: [u8], messages: Messages) -> Update {
+  claim if succeeds and result.new_file is some(text) {
+    rules.loses_nothing(po_reader.read(file).entries, po_reader.read(text).entries)
+      and rules.marks_all_doubts(po_reader.read(file).entries, po_reader.read(text).entries)
+      and rules.is_up_to_date(po_reader.read(text).entries, messages)
+  }
+
+  claim if succeeds and result.new_file is none {
+    rules.is_up_to_date(po_reader.read(file).entries, messages)
+  }
+
   before = po_reader.read(file)
   after = updated(before, messages)
   Update {
@@ -29,6 +40,8 @@ fn updated(before: Catalog, messages: Messages) -> Catalog {
 
 // The rules are about the merged catalog, so they only hold of a file that says just the same.
 fn write_checked(catalog: Catalog) -> Text {
+  claim po_reader.read(result) == catalog
+
   file = po_writer.write(catalog)
   read_back = po_reader.read(file) catch _ { panic("the updated catalog can't be read back") }
   if read_back != catalog { panic("the updated catalog reads back differently") }
