@@ -1,4 +1,5 @@
 // These tests run the real main on a simulated machine.
+import system { FakeDisk, FakeEnv }
 import server/scenarios {
   CommandResult, check_all_or_nothing, check_concurrent, main_host, read_file, run_command,
   write_file,
@@ -186,4 +187,16 @@ test "whatever fails, a catalog is the old one or the new one" with scenarios {
 
 test "two runs at once act as if one ran after the other" with scenarios {
   with_project(() => check_concurrent("app fr.po", "next fr.po", busy: ["changed"]))
+}
+
+test "a translator's save during a run isn't overwritten"
+    with Env = FakeEnv.new(), Fs, Disk, FileInfo, FileControl = FakeDisk.new() {
+  Env.arguments = ["app", "fr.po"]
+  Fs.files["app/a.py"] = copy "_('Quit')".bytes
+  Fs.files["fr.po"] = []
+  plans = plan_catalogs(cli.read<Options>("msgupdate"))
+
+  io.save("fr.po", french)
+  expect save(plans[0]) fails io.Error { reason: :changed, .. }
+  expect io.read_text("fr.po") == french
 }
