@@ -1,0 +1,38 @@
+#!/usr/bin/env python3
+"""Runs the built program on a large project, in a release that rewords every tenth message."""
+import os
+import random
+import subprocess
+from pathlib import Path
+
+FILES, MESSAGES_PER_FILE, LANGUAGES = 1000, 20, 5
+
+rng = random.Random(1)
+words = ["".join(rng.choices("etaoinshrdlucmfw", k=rng.randint(2, 9))) for _ in range(3000)]
+before = [" ".join(rng.choices(words, k=rng.randint(3, 12))) + f" {n}" for n in range(FILES * MESSAGES_PER_FILE)]
+after = [text + " now" if n % 10 == 0 else text for n, text in enumerate(before)]
+
+Path("app").mkdir()
+for n in range(FILES):
+    texts = after[n * MESSAGES_PER_FILE : (n + 1) * MESSAGES_PER_FILE]
+    Path(f"app/m{n}.py").write_text("".join(f"# Translators: a note\nshow(_({text!r}))\n" for text in texts))
+
+catalogs = [Path(f"language{n}.po") for n in range(LANGUAGES)]
+for catalog in catalogs:
+    catalog.write_text("".join(f'msgid "{text}"\nmsgstr "{text.upper()}"\n\n' for text in before))
+
+command = [os.environ["PROGRAM"], "app", *catalogs]
+report = subprocess.run(command, check=True, capture_output=True, text=True).stdout
+reworded = len(before) // 10
+assert report.count(f": 0 new, {reworded} doubtful, {reworded} retired, 0 restored\n") == LANGUAGES
+
+lines = set(report.splitlines())
+assert all(f'  doubtful  "{text} now" (was "{text}")' in lines for text in before[::10])
+
+updated = [catalog.read_text() for catalog in catalogs]
+for contents in updated:
+    lines = {line.removeprefix("#~ ") for line in contents.splitlines()}
+    assert all(f'msgstr "{text.upper()}"' in lines for text in before)
+
+subprocess.run(command, check=True, capture_output=True)
+assert [catalog.read_text() for catalog in catalogs] == updated
