@@ -12,3 +12,29 @@
 4. Every message in the source is in every catalog, and every other entry is retired.
 5. A mistake in the source or in a catalog stops the run before anything is written.
 6. A catalog is never left half written.
+
+## Other rules
+**Source**
+- The source is parsed by the Python that the program was built with, so newer syntax is refused. It's never run.
+- A function is known by the last part of its name, so `self._(…)` counts. An import under another name needs `--keyword`.
+- A message, its plural and its context have to be positional string literals, or sums of them. Any other call is skipped with a warning, and so is an empty message with no context, or one with `\0` or `\4` in it.
+- A message that's used both with and without a plural has one entry, with the plural. Of two different plurals the first is used, with a warning.
+- A note begins with the tag, in any case, and goes on through the comments directly below it in the same column. It's for the calls on the line of code that it's beside or above, or else on that statement's next line that has any. A note that's for no call gets a warning.
+- Symbolic links below the source folder are skipped with a warning.
+- A source folder with no .py files is refused, since it would retire everything.
+
+**Pairing**
+- Only a message with no entry is paired, and only with a translated entry whose message isn't in the source. One entry may be the predecessor of several messages.
+- Wordings are compared by their singular text, ignoring case. The closest wins. A tie goes to the same context, then exactly the same text, then a reviewed entry, then one that was still in use, and then the first.
+- The predecessor stays, retired. Its comments and flags are copied with its translation.
+- A change of context or plural counts as different wording.
+- `#|` shows the wording that the translation was made for, even after several rewordings with no review.
+
+**Catalogs**
+- A catalog's name ends with .po, and it's in UTF-8. One with two entries for a message is refused, even if one is retired, as msgfmt refuses it.
+- The header gets no dates, and is only changed to declare UTF-8 where it said ASCII or nothing. Without Plural-Forms, a language has two forms.
+- Entries follow the source, by file name and then line. Retired ones come last, without notes or references. One with no translation and no comment is dropped.
+- A message that loses its plural keeps its other forms in `# Unused plural form:` comments, until a translator deletes them. One that gains a plural gets blank forms.
+- References are relative to the source folder, with `%20` for a space. Flags such as `python-format` are kept, but never added.
+- A catalog with nothing to change isn't rewritten. Any other is written with LF line ends, and long lines aren't wrapped.
+- Each catalog is saved by itself. If one can't be, or someone changed it during the run, the others are still saved, and running again finishes the work.

@@ -14,6 +14,7 @@ import ./python_source { InvalidSource }
 import ./source_tree
 import ./update { Update }
 
+// Only `save` changes a file, so the claims on `run` cover every write.
 claim never uses files except [files.read, save]
 claim never uses save except [run]
 
