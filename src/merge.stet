@@ -10,6 +10,7 @@ pub fn merge(before: Entries, messages: Messages, plural_count: PluralCount) -> 
   claim rules.loses_nothing(before, result)
   claim rules.marks_all_doubts(before, result)
   claim rules.leaves_the_rest(before, messages, result)
+  claim rules.retires_intact(before, result)
 
   // Together these say that a second merge changes nothing.
   claim rules.is_up_to_date(result, messages)
@@ -63,7 +64,7 @@ spec fn is_fair_translation(before: Entry?, plural: Text?, now: Translation) -> 
   match before {
     none => is_marked
     some(was) if was.message.plural == plural => now == was.translation
-    some(was) => is_marked and rules.keeps_work(was.translation, now)
+    some(was) => is_marked and rules.keeps_work(was.translation, now, plural)
   }
 }
 
@@ -91,7 +92,7 @@ fn translation_for(
 
   entry = before[key]
   if wording == (Wording { key, plural: entry.message.plural }) { return entry.translation }
-  carry_over(key, entry, has_plural, plural_count)
+  carry_over(key, entry, wording.plural, plural_count)
 }
 
 // The notes and references go, since they describe source that's no longer there.
@@ -103,14 +104,14 @@ fn retire(entry: Entry) -> Entry {
 fn carry_over(
   key: MessageKey,
   entry: Entry,
-  has_plural: Bool,
+  plural: Text?,
   plural_count: PluralCount,
 ) -> Translation {
-  claim rules.keeps_work(entry.translation, result)
+  claim rules.keeps_work(entry.translation, result, plural)
   claim result.needs_review or rules.is_blank(result)
 
   var carried = copy entry.translation
-  if has_plural {
+  if plural is not none {
     carried.forms.grow_to(plural_count, "")
   } else if carried.forms.size > 1 {
     carried.unused_forms.append(carried.forms.split_off(1).filter(form => not form.is_empty()))

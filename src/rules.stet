@@ -10,20 +10,33 @@ pub spec fn is_untouched(translation: Translation) -> Bool {
   is_blank(translation) and translation.unused_forms.size == 0 and translation.comments.size == 0
 }
 
-// Everything that a translator wrote in `was` is still in `now`.
-pub spec fn keeps_work(was: Translation, now: Translation) -> Bool {
+// Everything that a translator wrote in `was` is still in `now`, whose message has this plural.
+pub spec fn keeps_work(was: Translation, now: Translation, plural: Text?) -> Bool {
   now.comments == was.comments
+    and now.flags == was.flags
+    and (now.needs_review or not was.needs_review)
+    and keeps_forms(was, now, plural)
     and (every form in was.forms {
       form == "" or now.forms.has(form) or now.unused_forms.has(form)
     })
-    and (every form in was.unused_forms { now.unused_forms.has(form) })
+}
+
+// A form's position says which numbers it's shown for, so it stays there. Only a message with no
+// plural gives any up, and never its first.
+spec fn keeps_forms(was: Translation, now: Translation, plural: Text?) -> Bool {
+  kept = min(was.forms.size, now.forms.size)
+  (kept == was.forms.size or (plural is none and kept == 1))
+    and now.forms[..kept] == was.forms[..kept]
+    and (every form in now.forms[kept..] { form == "" })
+    and now.unused_forms == was.unused_forms + was.forms[kept..].filter(form => form != "")
 }
 
 // No translation is lost, and each stays under the message that it was for.
 pub spec fn loses_nothing(before: Entries, after: Entries) -> Bool {
   every key, was in before {
     is_untouched(was.translation)
-      or (after.get(key) is some(now) and keeps_work(was.translation, now.translation))
+      or (after.get(key) is some(now)
+        and keeps_work(was.translation, now.translation, now.message.plural))
   }
 }
 
@@ -44,6 +57,17 @@ pub spec fn leaves_the_rest(before: Entries, messages: Messages, after: Entries)
   every key, message in messages {
     if before.get(key) is some(was) and was.message.plural == message.plural {
       after.get(key)?.translation == was.translation
+    }
+  }
+}
+
+// Retiring an entry changes nothing in its translation, nor the plural that it was made for.
+pub spec fn retires_intact(before: Entries, after: Entries) -> Bool {
+  every key, now in after {
+    if now.is_retired {
+      before.get(key) is some(was)
+        and now.translation == was.translation
+        and now.message.plural == was.message.plural
     }
   }
 }
