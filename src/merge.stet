@@ -12,6 +12,16 @@ pub fn merge(before: Entries, messages: Messages, plural_count: PluralCount) -> 
   claim rules.leaves_the_rest(before, messages, result)
   claim rules.retires_intact(before, result)
 
+  // A carried translation is its predecessor's, and `#|` names the wording that it was made for.
+  claim rules.carries_changed_plurals(before, result)
+  claim every key, now in result {
+    if not before.has(key) {
+      predecessor = Predecessors(before, messages).find(key)
+      rules.starts_from(before, predecessor, now.translation, now.message.plural)
+        and (if predecessor is some(origin) { rules.is_predecessor(before, messages, origin) })
+    }
+  }
+
   // Together these say that a second merge changes nothing.
   claim rules.is_up_to_date(result, messages)
   claim if rules.is_up_to_date(before, messages) { result == before }
@@ -22,7 +32,13 @@ pub fn merge(before: Entries, messages: Messages, plural_count: PluralCount) -> 
     invariant every done, _ in merged { messages.has(done) }
     invariant every done, wanted in messages {
       _rest.has(done)
-        or (merged.get(done) is some(now) and is_merged(before.get(done), wanted, now))
+        or (merged.get(done) is some(now) and is_merged(done, before.get(done), wanted, now))
+    }
+
+    invariant every done, now in merged {
+      if not before.has(done) {
+        rules.starts_from(before, predecessors.find(done), now.translation, now.message.plural)
+      }
     }
 
     origin = if before.has(key) { some(key) } else { predecessors.find(key) }
@@ -39,11 +55,17 @@ pub fn merge(before: Entries, messages: Messages, plural_count: PluralCount) -> 
     }
 
     invariant every done, wanted in messages {
-      merged.get(done) is some(now) and is_merged(before.get(done), wanted, now)
+      merged.get(done) is some(now) and is_merged(done, before.get(done), wanted, now)
     }
 
     invariant every done, was in before {
       _rest.has(done) or merged.has(done) or rules.is_untouched(was.translation)
+    }
+
+    invariant every done, now in merged {
+      if not before.has(done) {
+        rules.starts_from(before, predecessors.find(done), now.translation, now.message.plural)
+      }
     }
 
     if not messages.has(key) and entry.translation.has_work() { merged[key] = retire(entry) }
@@ -53,18 +75,23 @@ pub fn merge(before: Entries, messages: Messages, plural_count: PluralCount) -> 
 }
 
 // What the rules ask of the entry for one of the source's messages.
-spec fn is_merged(before: Entry?, message: Message, now: Entry) -> Bool {
+spec fn is_merged(key: MessageKey, before: Entry?, message: Message, now: Entry) -> Bool {
   now.message == message
     and not now.is_retired
-    and is_fair_translation(before, message.plural, now.translation)
+    and is_fair_translation(key, before, message.plural, now.translation)
 }
 
-spec fn is_fair_translation(before: Entry?, plural: Text?, now: Translation) -> Bool {
+spec fn is_fair_translation(
+  key: MessageKey,
+  before: Entry?,
+  plural: Text?,
+  now: Translation,
+) -> Bool {
   is_marked = now.needs_review or rules.is_blank(now)
   match before {
     none => is_marked
     some(was) if was.message.plural == plural => now == was.translation
-    some(was) => is_marked and rules.keeps_work(was.translation, now, plural)
+    some(was) => is_marked and rules.is_carried(key, was, now, plural)
   }
 }
 
@@ -83,8 +110,10 @@ fn translation_for(
   plural_count: PluralCount,
 ) -> Translation {
   claim if origin == wording.key or not before.has(wording.key) {
-    is_fair_translation(before.get(wording.key), wording.plural, result)
+    is_fair_translation(wording.key, before.get(wording.key), wording.plural, result)
   }
+
+  claim if origin != wording.key { rules.starts_from(before, origin, result, wording.plural) }
 
   has_plural = wording.plural is not none
   key = origin
@@ -107,7 +136,7 @@ fn carry_over(
   plural: Text?,
   plural_count: PluralCount,
 ) -> Translation {
-  claim rules.keeps_work(entry.translation, result, plural)
+  claim rules.is_carried(key, entry, result, plural)
   claim result.needs_review or rules.is_blank(result)
 
   var carried = copy entry.translation

@@ -2,6 +2,7 @@
 // merge.stet marks the translation for review and keeps the old entry.
 import unicode
 import ./catalog { Entries, MessageKey, Messages }
+import ./rules
 import ./similarity { Pattern, Similarity }
 
 const lightly_reworded: Similarity = 700_000
@@ -12,6 +13,10 @@ data Candidate { key: MessageKey, text: List<Char>, is_reviewed: Bool, was_in_us
 pub type Predecessors { candidates: List<Candidate> }
 
 pub fn Predecessors.new(entries: Entries, messages: Messages) -> Predecessors {
+  claim every candidate in result.candidates {
+    rules.is_predecessor(entries, messages, candidate.key)
+  }
+
   var candidates = List<Candidate>()
   for key, entry in entries {
     if messages.has(key) or not entry.translation.has_text() { continue }
@@ -29,6 +34,8 @@ pub fn Predecessors.new(entries: Entries, messages: Messages) -> Predecessors {
 // Returns the key of the closest wording, if it's close enough. Several messages may have the same
 // predecessor, as when one is split by context.
 pub fn Predecessors.find(self, key: MessageKey) -> MessageKey? {
+  claim if result is some(found) { @candidates.any(candidate => candidate.key == found) }
+
   pattern = Pattern(comparable_text(key))
   var closest = List<Int>(), least = lightly_reworded
   for index, candidate in @candidates {

@@ -1,6 +1,6 @@
 // The rules of NOTES.md, as merge.stet's claims use them. They call none of the code that they
 // judge.
-import ./catalog { Entries, Entry, Message, MessageKey, Messages, Translation }
+import ./catalog { Entries, Entry, Message, MessageKey, Messages, Translation, Wording }
 
 pub spec fn is_blank(translation: Translation) -> Bool {
   every form in translation.forms { form == "" }
@@ -58,6 +58,49 @@ pub spec fn leaves_the_rest(before: Entries, messages: Messages, after: Entries)
     if before.get(key) is some(was) and was.message.plural == message.plural {
       after.get(key)?.translation == was.translation
     }
+  }
+}
+
+// An entry that a reworded message may take its translation from.
+pub spec fn is_predecessor(before: Entries, messages: Messages, key: MessageKey) -> Bool {
+  before.get(key) is some(was) and not is_blank(was.translation) and not messages.has(key)
+}
+
+// `now` has the work of the entry `was`, whose key is `origin`. If that has any text, it's marked
+// for review, and names the wording that the text was made for.
+pub spec fn is_carried(origin: MessageKey, was: Entry, now: Translation, plural: Text?) -> Bool {
+  is_still_doubtful = was.translation.needs_review and was.translation.made_for is not none
+  keeps_work(was.translation, now, plural)
+    and (is_blank(was.translation)
+      or (now.needs_review
+        and now.made_for is some(wording)
+        and if is_still_doubtful {
+          was.translation.made_for == wording
+        } else {
+          wording.key == origin and wording.plural == was.message.plural
+        }))
+}
+
+// A message whose plural has changed, come or gone gets its own old translation.
+pub spec fn carries_changed_plurals(before: Entries, after: Entries) -> Bool {
+  every key, now in after {
+    if before.get(key) is some(was) and was.message.plural != now.message.plural {
+      is_carried(key, was, now.translation, now.message.plural)
+    }
+  }
+}
+
+// A message with no entry gets its predecessor's translation, or an empty one if it has none.
+pub spec fn starts_from(
+  before: Entries,
+  predecessor: MessageKey?,
+  now: Translation,
+  plural: Text?,
+) -> Bool {
+  match predecessor {
+    none =>
+      is_untouched(now) and now.flags.size == 0 and not now.needs_review and now.made_for is none
+    some(origin) => before.get(origin) is some(was) and is_carried(origin, was, now, plural)
   }
 }
 
