@@ -6,9 +6,13 @@ pub table Problem  | message: Str {
   bad_plural_count | "the header's Plural-Forms needs an nplurals from 1 to 255"
 }
 
+const declaration = "Content-Type: text/plain; charset=UTF-8"
+
 // Gettext assumes English's two forms if the header doesn't say.
 pub fn plural_count(header: Entry) -> PluralCount {
-  field = field_line(header, "plural-forms:") else return 2
+  field = header.translation.forms[0].split('\n')
+      .first_where(line => is_field(line, "plural-forms:"))
+    else return 2
   count = parameter(field, "nplurals")?.parse_digits(10) else fail Problem.bad_plural_count
   PluralCount.of(count) else fail Problem.bad_plural_count
 }
@@ -17,23 +21,25 @@ pub fn plural_count(header: Entry) -> PluralCount {
 // Otherwise a message with an accent in it would make the catalog unreadable.
 pub fn declaring_utf8(existing: Entry?) -> Entry {
   var header = existing else Entry { message: Message {}, translation: Translation {} }
-  declaration = "Content-Type: text/plain; charset=UTF-8"
-  text = header.translation.forms[0]
-  header.translation.forms[0] = match field_line(header, "content-type:") {
-    none => "{declaration}\n{text}"
-    some(field) => match (parameter(field, "charset") else "").upper_ascii() {
-      "UTF-8" | "UTF8" => text
-      "" | "ASCII" | "US-ASCII" | "CHARSET" => text.replace(field, declaration)
-      else => fail Problem.other_charset
-    }
-  }
-
+  header.translation.forms[0] = text_declaring_utf8(header.translation.forms[0])
   header
 }
 
-fn field_line(header: Entry, lower_case_name: Str) -> Str? {
-  header.translation.forms[0].lines()
-    .first_where(line => line.trim().lower_ascii().starts_with(lower_case_name))
+fn text_declaring_utf8(text: Str) -> Text {
+  var lines = text.split('\n').list()
+  index =
+    lines.find_where(line => is_field(line, "content-type:")) else return "{declaration}\n{text}"
+  match (parameter(lines[index], "charset") else "").upper_ascii() {
+    "UTF-8" | "UTF8" => return text
+    "" | "ASCII" | "US-ASCII" | "CHARSET" => lines[index] = declaration
+    else => fail Problem.other_charset
+  }
+
+  lines.join("\n")
+}
+
+fn is_field(line: Str, lower_case_name: Str) -> Bool {
+  line.trim().lower_ascii().starts_with(lower_case_name)
 }
 
 // Returns a value from a line like "Plural-Forms: nplurals=2; plural=n>1;".

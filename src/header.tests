@@ -26,4 +26,9 @@ test "a header that says ASCII or nothing is changed to say UTF-8" {
   expect declaring_utf8(none) == header(utf8)
 }
 
+test "a line that quotes the Content-Type is left alone" {
+  other = "X-Was: Content-Type: text/plain; charset=KOI8-R\n"
+  expect declaring_utf8(header("{other}Content-Type: text/plain\n")) == header(other + utf8)
+}
+
 expect declaring_utf8(header("Content-Type: text/plain; charset=KOI8-R\n")) fails :other_charset
