@@ -1,5 +1,8 @@
 // A catalog's header, which is an entry whose text has lines like "Language: fr".
+part proofs/header
+
 import ./catalog { Entry, Message, PluralCount, Translation }
+import ./rules
 
 pub table Problem  | message: Str {
   other_charset    | "the header's charset isn't UTF-8 (msgconv -t UTF-8 converts a catalog)"
@@ -10,9 +13,8 @@ const declaration = "Content-Type: text/plain; charset=UTF-8"
 
 // Gettext assumes English's two forms if the header doesn't say.
 pub fn plural_count(header: Entry) -> PluralCount {
-  field = header.translation.forms[0].split('\n')
-      .first_where(line => is_field(line, "plural-forms:"))
-    else return 2
+  lines = header.translation.forms[0].split('\n')
+  field = lines.first_where(line => is_field(line, "plural-forms:")) else return 2
   count = parameter(field, "nplurals")?.parse_digits(10) else fail Problem.bad_plural_count
   PluralCount.of(count) else fail Problem.bad_plural_count
 }
@@ -20,34 +22,76 @@ pub fn plural_count(header: Entry) -> PluralCount {
 // Returns the header, changed to say that the file is in UTF-8 if it said ASCII or nothing.
 // Otherwise a message with an accent in it would make the catalog unreadable.
 pub fn declaring_utf8(existing: Entry?) -> Entry {
+  claim if succeeds and existing is some(was) { rules.keeps_header(was, result) }
+
+  // Together these say that a second call changes nothing.
+  claim if succeeds { says_utf8(result) }
+  claim if existing is some(was) and says_utf8(was) { succeeds and result == was }
+
   var header = existing else Entry { message: Message {}, translation: Translation {} }
   header.translation.forms[0] = text_declaring_utf8(header.translation.forms[0])
   header
 }
 
 fn text_declaring_utf8(text: Str) -> Text {
+  claim if succeeds { rules.other_fields(result) == rules.other_fields(text) }
+  claim if succeeds { has_utf8_line(result) }
+  claim if has_utf8_line(text) { succeeds and result == text }
+
+  proof declaration_says_utf8()
   var lines = text.split('\n').list()
-  index =
-    lines.find_where(line => is_field(line, "content-type:")) else return "{declaration}\n{text}"
-  match (parameter(lines[index], "charset") else "").upper_ascii() {
-    "UTF-8" | "UTF8" => return text
-    "" | "ASCII" | "US-ASCII" | "CHARSET" => lines[index] = declaration
-    else => fail Problem.other_charset
+  index = lines.find_where(line => is_field(line, "content-type:")) else {
+    proof parts_join(declaration, '\n', text)
+    return "{declaration}\n{text}"
   }
 
+  match charset_of(lines[index]) {
+    :utf8 => return text
+    :unset => lines[index] = declaration
+    :other => fail Problem.other_charset
+  }
+
+  proof parts_of_joined(lines)
+  spec was = text.bytes.parts('\n')
+  prove lines == was.with_item_at(index, declaration)
+  prove lines.join("\n").parts('\n') == lines
+  prove rules.is_content_type(was[index])
+  prove was.find_where(line => rules.is_content_type(line)) == index
+  prove lines.find_where(line => rules.is_content_type(line)) == index
+  proof other_lines_stay(was, index, declaration)
   lines.join("\n")
 }
 
+type Charset = utf8 | unset | other
+
+fn charset_of(content_type: Str) -> Charset {
+  match (parameter(content_type, "charset") else "").upper_ascii() {
+    "UTF-8" | "UTF8" => :utf8
+    "" | "ASCII" | "US-ASCII" | "CHARSET" => :unset
+    else => :other
+  }
+}
+
 fn is_field(line: Str, lower_case_name: Str) -> Bool {
+  claim if lower_case_name == "content-type:" { result == rules.is_content_type(line) }
+
   line.trim().lower_ascii().starts_with(lower_case_name)
 }
 
 // Returns a value from a line like "Plural-Forms: nplurals=2; plural=n>1;".
 fn parameter(field: Str, name: Str) -> Str? {
-  for part in (try field.cut(':').1).split(';') {
-    (key, value) = part.cut('=')
-    if key.trim().equals_no_case_ascii(name) { return value?.trim() }
-  }
+  parts = (try field.cut(':').1).split(';').list()
+  part = try parts.first_where(part => part.cut('=').0.trim().equals_no_case_ascii(name))
+  part.cut('=').1?.trim()
+}
 
-  none
+pub spec fn says_utf8(header: Entry) -> Bool {
+  header.translation.forms.first() is some(text) and has_utf8_line(text)
+}
+
+spec fn has_utf8_line(text: Str) -> Bool {
+  lines = text.bytes.parts('\n')
+  lines.find_where(line => rules.is_content_type(line)) is some(index)
+    and lines[index].utf8() is some(line)
+    and charset_of(line) is :utf8
 }

@@ -1,6 +1,6 @@
 // The rules of NOTES.md, as merge.stet's claims use them. They call none of the code that they
 // judge.
-import ./catalog { Entries, Entry, Message, MessageKey, Messages, Translation, Wording }
+import ./catalog { Catalog, Entries, Entry, Message, MessageKey, Messages, Translation, Wording }
 
 pub spec fn is_blank(translation: Translation) -> Bool {
   every form in translation.forms { form == "" }
@@ -127,4 +127,34 @@ pub spec fn is_up_to_date(entries: Entries, messages: Messages) -> Bool {
   (every key, message in messages {
     entries.get(key) is some(entry) and entry.message == message and not entry.is_retired
   }) and (every key, entry in entries { messages.has(key) or is_properly_retired(entry) })
+}
+
+pub spec fn is_content_type(line: [u8]) -> Bool {
+  line.trim().lower_ascii().starts_with("content-type:")
+}
+
+pub spec fn other_fields(header: [u8]) -> [[u8]] {
+  header.parts('\n').filter(line => not is_content_type(line))
+}
+
+// A header keeps its comments and flags, and every line of its text but the Content-Type.
+pub spec fn keeps_header(was: Entry, now: Entry) -> Bool {
+  forms = was.translation.forms
+  now == (Entry {
+    ..was,
+    translation: Translation { ..was.translation, forms: now.translation.forms },
+  })
+    and now.translation.forms.size == forms.size > 0
+    and other_fields(now.translation.forms[0]) == other_fields(forms[0])
+    and now.translation.forms[1..] == forms[1..]
+}
+
+// All that an update owes the translators of a catalog, whatever the source says.
+pub spec fn is_faithful(before: Catalog, after: Catalog) -> Bool {
+  loses_nothing(before.entries, after.entries)
+    and marks_all_doubts(before.entries, after.entries)
+    and retires_intact(before.entries, after.entries)
+    and carries_changed_plurals(before.entries, after.entries)
+    and (if before.header is some(was) { after.header is some(now) and keeps_header(was, now) })
+    and after.closing_comments == before.closing_comments
 }

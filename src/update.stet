@@ -15,8 +15,7 @@ pub data Update {
 
 pub fn plan(file: [u8], messages: Messages) -> Update {
   claim if succeeds and result.new_file is some(text) {
-    rules.loses_nothing(po_reader.read(file).entries, po_reader.read(text).entries)
-      and rules.marks_all_doubts(po_reader.read(file).entries, po_reader.read(text).entries)
+    rules.is_faithful(po_reader.read(file), po_reader.read(text))
       and rules.is_up_to_date(po_reader.read(text).entries, messages)
   }
 
@@ -33,6 +32,9 @@ pub fn plan(file: [u8], messages: Messages) -> Update {
 }
 
 fn updated(before: Catalog, messages: Messages) -> Catalog {
+  claim if succeeds { rules.is_faithful(before, result) }
+  claim if succeeds { rules.is_up_to_date(result.entries, messages) }
+
   new_header = header.declaring_utf8(before.header)
   entries = merge(before.entries, messages, header.plural_count(new_header))
   Catalog { ..before, header: new_header, entries }
