@@ -14,6 +14,7 @@ pub fn merge(before: Entries, messages: Messages, plural_count: PluralCount) -> 
 
   // A carried translation is its predecessor's, and `#|` names the wording that it was made for.
   claim rules.carries_changed_plurals(before, result)
+  claim rules.invents_nothing(before, messages, result)
   claim every key, now in result {
     if not before.has(key) {
       predecessor = Predecessors(before, messages).find(key)

@@ -104,6 +104,18 @@ pub spec fn starts_from(
   }
 }
 
+// However messages are paired, a new entry is empty or has the work of one that was replaced.
+pub spec fn invents_nothing(before: Entries, messages: Messages, after: Entries) -> Bool {
+  every key, now in after {
+    before.has(key)
+      or starts_from(before, none, now.translation, now.message.plural)
+      or any origin, was in before {
+        is_predecessor(before, messages, origin)
+          and is_carried(origin, was, now.translation, now.message.plural)
+      }
+  }
+}
+
 // Retiring an entry changes nothing in its translation, nor the plural that it was made for.
 pub spec fn retires_intact(before: Entries, after: Entries) -> Bool {
   every key, now in after {
@@ -149,10 +161,12 @@ pub spec fn keeps_header(was: Entry, now: Entry) -> Bool {
     and now.translation.forms[1..] == forms[1..]
 }
 
-// All that an update owes the translators of a catalog, whatever the source says.
-pub spec fn is_faithful(before: Catalog, after: Catalog) -> Bool {
+// All that an update owes the translators of a catalog.
+pub spec fn is_faithful(before: Catalog, messages: Messages, after: Catalog) -> Bool {
   loses_nothing(before.entries, after.entries)
     and marks_all_doubts(before.entries, after.entries)
+    and leaves_the_rest(before.entries, messages, after.entries)
+    and invents_nothing(before.entries, messages, after.entries)
     and retires_intact(before.entries, after.entries)
     and carries_changed_plurals(before.entries, after.entries)
     and (if before.header is some(was) { after.header is some(now) and keeps_header(was, now) })

@@ -15,7 +15,7 @@ pub data Update {
 
 pub fn plan(file: [u8], messages: Messages) -> Update {
   claim if succeeds and result.new_file is some(text) {
-    rules.is_faithful(po_reader.read(file), po_reader.read(text))
+    rules.is_faithful(po_reader.read(file), messages, po_reader.read(text))
       and rules.is_up_to_date(po_reader.read(text).entries, messages)
   }
 
@@ -32,7 +32,7 @@ pub fn plan(file: [u8], messages: Messages) -> Update {
 }
 
 fn updated(before: Catalog, messages: Messages) -> Catalog {
-  claim if succeeds { rules.is_faithful(before, result) }
+  claim if succeeds { rules.is_faithful(before, messages, result) }
   claim if succeeds { rules.is_up_to_date(result.entries, messages) }
 
   new_header = header.declaring_utf8(before.header)
