@@ -1,5 +1,5 @@
 // Works out what one catalog's file should become.
-import ./catalog { Catalog, Messages }
+import ./catalog { Catalog, MessageKey, Messages }
 import ./header
 import ./merge { merge }
 import ./po_reader
@@ -23,17 +23,42 @@ pub fn plan(file: [u8], messages: Messages) -> Update {
     rules.is_up_to_date(po_reader.read(file).entries, messages)
   }
 
+  // Together these say that a second run has nothing to write.
+  claim if succeeds {
+    is_settled(po_reader.read(result.new_file?.bytes else file), messages)
+  }
+
+  claim if po_reader.read(file) returns catalog and is_settled(catalog, messages) {
+    succeeds and result.new_file is none
+  }
+
   before = po_reader.read(file)
   after = updated(before, messages)
-  Update {
-    new_file: if after == before { none } else { write_checked(after) },
-    report: report.describe(before.entries, after.entries),
+  new_file: Text? = if after == before { none } else { write_checked(after) }
+  proof rules_hold_of_equal(before, messages, after, po_reader.read(new_file?.bytes else file))
+  Update { new_file, report: report.describe(before.entries, after.entries) }
+}
+
+// Running again on the text that was saved leaves the file byte for byte as it is.
+pub proof fn second_run_changes_nothing(file: [u8], messages: Messages) {
+  claim if plan(file, messages) returns first and first.new_file is some(text) {
+    if plan(text, messages) returns second { second.new_file is none }
   }
+}
+
+// A catalog that an update accepts, and has nothing to change in.
+spec fn is_settled(catalog: Catalog, messages: Messages) -> Bool {
+  catalog.header is some(entry)
+    and header.says_utf8(entry)
+    and header.plural_count(entry) succeeds
+    and rules.is_up_to_date(catalog.entries, messages)
 }
 
 fn updated(before: Catalog, messages: Messages) -> Catalog {
   claim if succeeds { rules.is_faithful(before, messages, result) }
   claim if succeeds { rules.is_up_to_date(result.entries, messages) }
+  claim if succeeds { is_settled(result, messages) }
+  claim if is_settled(before, messages) { succeeds and result == before }
 
   new_header = header.declaring_utf8(before.header)
   entries = merge(before.entries, messages, header.plural_count(new_header))
@@ -48,4 +73,13 @@ fn write_checked(catalog: Catalog) -> Text {
   read_back = po_reader.read(file) catch _ { panic("the updated catalog can't be read back") }
   if read_back != catalog { panic("the updated catalog reads back differently") }
   file
+}
+
+// Equal catalogs may have their entries in different orders, which no rule depends on.
+proof fn rules_hold_of_equal(before: Catalog, messages: Messages, after: Catalog, equal: Catalog) {
+  require equal == after
+  require rules.is_faithful(before, messages, after), is_settled(after, messages)
+  claim rules.is_faithful(before, messages, equal) and is_settled(equal, messages)
+
+  prove every key: MessageKey { equal.entries.get(key) == after.entries.get(key) }
 }
