@@ -31,7 +31,7 @@
 - `#|` shows the wording that the translation was made for, even after several rewordings with no review.
 
 **Catalogs**
-- A catalog's name ends with .po, and it's in UTF-8. One with two entries for a message is refused, even if one is retired, as msgfmt refuses it.
+- A catalog's name ends with .po, and it's in UTF-8. One with two entries for a message is refused, even if one is retired, as msgfmt refuses it. So is one with a CR inside a comment, which could hide entries.
 - The header gets no dates, and is only changed to declare UTF-8 where it said ASCII or nothing. Without Plural-Forms, a language has two forms.
 - Entries follow the source, by file name and then line. Retired ones come last, without notes or references. One with no translation and no comment is dropped.
 - A message that loses its plural keeps its other forms in `# Unused plural form:` comments, until a translator deletes them. One that gains a plural gets blank forms.

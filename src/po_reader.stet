@@ -6,6 +6,7 @@ import ./quoting { unquote }
 
 pub table Problem | message: Str {
   not_utf8        | "this isn't UTF-8 (msgconv -t UTF-8 converts a catalog)"
+  lone_cr         | "a comment has a CR in it, but a line has to end with LF or CR LF"
   bad_string      | "expected a string in quotes, with C's escapes"
   stray_string    | "this string has no keyword before it"
   bad_entry       | "an entry is [msgctxt] msgid msgstr, or [msgctxt] msgid msgid_plural msgstr[0] msgstr[1] ..."
@@ -61,7 +62,11 @@ fn lines_of(file: [u8]) -> List<Line> {
     // A retired entry's #| lines begin with #~|.
     is_retired = text.size < whole.size
     restored = if is_retired and text.starts_with("|") { "#" } else { "" }
-    lines.push(Line { number: index + 1, text: restored + text, is_retired })
+    line = Line { number: index + 1, text: restored + text, is_retired }
+
+    // An editor shows what follows a CR as more lines, which could be whole entries.
+    if line.text.starts_with("#") and line.text.has('\r') { refuse(line.number, :lone_cr) }
+    lines.push(line)
   }
 
   lines

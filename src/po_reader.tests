@@ -58,6 +58,8 @@ expect read("") == Catalog {}
 // In each file, ' stands for a quote and ; for a line break.
 table Mistake    | file: Str                                         | line: Int | problem: Problem {
   conflict       | "msgid 'a';<<<<<<< HEAD;msgstr 'b'"               | 2         | :bad_string
+  hidden_entry   | "#: a:1\rmsgid 'a'\rmsgstr 'b';msgid 'c';msgstr ''" | 1       | :lone_cr
+  old_mac        | "# French\rmsgid 'a'\rmsgstr 'b'\r"               | 1         | :lone_cr
   unclosed       | "msgid 'a';msgstr 'b"                             | 2         | :bad_string
   latin_1        | `msgid 'a';msgstr '\351'`                         | 2         | :not_utf8
   no_keyword     | "msgid 'a';msgstr 'b';# c;'d'"                    | 4         | :stray_string
