@@ -138,12 +138,11 @@ fn add_comment(edit entry: Entry, comment: Str) {
   } else if comment.strip_prefix("#:") is some(references) {
     for reference in references.words() { entry.message.references.push(reference) }
   } else if comment.strip_prefix("#,") is some(flags) {
+    // Gettext also takes a space to end a flag, but one like "range: 1..5" has to stay whole.
     for flag in flags.split(',') {
-      match flag.trim() {
-        "" => {}
-        "fuzzy" => entry.translation.needs_review = true
-        name => entry.translation.flags.push(name)
-      }
+      if flag.words().has("fuzzy") { entry.translation.needs_review = true }
+      name = flag.words().filter(word => word != "fuzzy").join(" ")
+      if not name.is_empty() { entry.translation.flags.push(name) }
     }
   } else if unused_form_in(comment) is some(form) {
     entry.translation.unused_forms.push(form)

@@ -53,6 +53,12 @@ test "other tools' layouts mean the same" {
     == "#: a:1\n#: b:2\n#, fuzzy, x\nmsgid \"ab\"\nmsgstr \"é\"\n"
 }
 
+test "a fuzzy flag counts without its comma, as it does for gettext" {
+  flags = each("fuzzy c-format, range: 1..5", "c-format fuzzy,range: 1..5")
+  expect read("#, {flags}\nmsgid \"a\"\nmsgstr \"\"").entries.values()[0].translation
+    == Translation { flags: ["c-format", "range: 1..5"], needs_review: true }
+}
+
 expect read("") == Catalog {}
 
 // In each file, ' stands for a quote and ; for a line break.
