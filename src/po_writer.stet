@@ -10,7 +10,7 @@ pub fn write(catalog: Catalog) -> Text {
   if catalog.header is some(header) { blocks.push(entry_block(header_key, header)) }
   for key, entry in catalog.entries { blocks.push(entry_block(key, entry)) }
   if not catalog.closing_comments.is_empty() {
-    blocks.push(catalog.closing_comments.join("\n") + "\n")
+    blocks.push(catalog.closing_comments.map(comment => comment_line(comment)).join(""))
   }
 
   blocks.join("\n")
@@ -35,19 +35,24 @@ fn entry_block(key: MessageKey, entry: Entry) -> Text {
 
 fn comment_lines(entry: Entry) -> Text {
   translation = entry.translation
-  var lines = ""
-  for comment in translation.comments { lines.add("#{comment}\n") }
-  for form in translation.unused_forms { lines.add("{unused_form_prefix}{quote(form)}\n") }
+  var lines = List<Text>()
+  for comment in translation.comments { lines.push("#{comment}") }
+  for form in translation.unused_forms { lines.push("{unused_form_prefix}{quote(form)}") }
   for note in entry.message.notes {
-    lines.add(if note.is_empty() { "#.\n" } else { "#. {note}\n" })
+    lines.push(if note.is_empty() { "#." } else { "#. {note}" })
   }
 
-  for reference in entry.message.references { lines.add("#: {reference}\n") }
+  for reference in entry.message.references { lines.push("#: {reference}") }
 
   var flags = copy translation.flags
   if translation.needs_review { flags.insert(0, "fuzzy") }
-  if not flags.is_empty() { lines.add("#, {flags.join(", ")}\n") }
-  lines
+  if not flags.is_empty() { lines.push("#, {flags.join(", ")}") }
+  lines.map(line => comment_line(line)).join("")
+}
+
+// Gettext joins a line that ends with a backslash to the next, which would be lost in the comment.
+fn comment_line(comment: Str) -> Text {
+  if comment.ends_with("\\") { "{comment} \n" } else { "{comment}\n" }
 }
 
 fn wording_fields(prefix: Str, wording: Wording) -> Text {

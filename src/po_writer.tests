@@ -46,3 +46,14 @@ test "each line of a retired entry is marked" {
 
     """
 }
+
+test "no comment ends with a backslash" {
+  entry = Entry {
+    message: Message { notes: [`in C:\`] },
+    translation: Translation { comments: [` in D:\`] },
+  }
+
+  entries = Map.of_pairs([(MessageKey { id: "a" }, entry)])
+  expect write(Catalog { entries, closing_comments: [`# in E:\`] }).lines()
+    == [`# in D:\ `, `#. in C:\ `, `msgid "a"`, `msgstr ""`, "", `# in E:\ `]
+}

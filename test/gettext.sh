@@ -37,6 +37,7 @@ msgstr[0] "strona"
 msgstr[1] "strony"
 msgstr[2] "stron"
 END
+printf '\n# Not in C:\\ \nmsgid "Gone"\nmsgstr "Nie ma"\n' >> pl.po
 "$PROGRAM" app pl.po > /dev/null
 
 # It finds the messages that xgettext does, and no others.
