@@ -37,4 +37,5 @@
 - A message that loses its plural keeps its other forms in `# Unused plural form:` comments, until a translator deletes them. One that gains a plural gets blank forms.
 - References are relative to the source folder, with `%20` for a space. Flags such as `python-format` are kept, but never added.
 - A catalog with nothing to change isn't rewritten. Any other is written with LF line ends, and long lines aren't wrapped. A comment that ends with a backslash gets a space after it, or gettext would join it to the next line.
+- A catalog that's named twice, or through a symbolic link, is updated once. Hard links are updated one by one, which parts them.
 - Each catalog is saved by itself. If one can't be, or someone changed it during the run, the others are still saved, and running again finishes the work.

@@ -101,11 +101,16 @@ fn plan_catalogs(options: Options) -> List<Plan> {
   var plans = List<Plan>()
   for file in options.catalogs {
     // Projects often link one language's name to another's catalog.
-    if plans.any(plan => io.is_same_file(plan.file.path(), file.path())) { continue }
+    if plans.any(plan => is_same_catalog(plan.file.path(), file.path())) { continue }
     plans.push(plan_catalog(file, messages))
   }
 
   plans
+}
+
+// A hard link counts as another catalog, since a save only replaces the file under one name.
+fn is_same_catalog(first: Path, second: Path) -> Bool {
+  io.is_same_file(first, second) and io.real_path(first) == io.real_path(second)
 }
 
 // A catalog that's up to date isn't replaced. It's still synced, in case the run that wrote it was

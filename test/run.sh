@@ -38,6 +38,13 @@ grep -qx 'msgid "Quit"' locale/fr.po
 test -L locale/fr_CA.po
 grep -qx 'msgupdate: app/locale: warning: skipped a symbolic link' errors
 
+# Each name of a hard link is updated, though that parts them.
+: > pt.po
+ln pt.po pt_BR.po
+"$PROGRAM" app pt.po pt_BR.po > /dev/null 2>&1
+grep -qx 'msgid "Quit"' pt.po
+cmp pt.po pt_BR.po
+
 # A catalog may be inside the source folder.
 : > app/de.po
 "$PROGRAM" app app/de.po > /dev/null 2>&1
