@@ -43,7 +43,8 @@ Options is cli.Cli {
 data Failure { message: Text }
 
 // A catalog as it was read, and what it should become.
-data Plan { file: cli.File, contents: List<u8>, update: Update }
+type Plan { file: cli.File, contents: List<u8>, update: Update }
+  claim if @update.new_file is some(text) { update.may_replace(@contents, text) }
 
 fn print_problem(message: Str) { Log.line("msgupdate: {system.unquoted_line(message)}") }
 
@@ -76,6 +77,10 @@ fn read_messages(options: Options) -> Messages {
 }
 
 fn plan_catalog(file: cli.File, messages: Messages) -> Plan {
+  claim if succeeds {
+    result.file.path() == file.path() and result.update == update.plan(result.contents, messages)
+  }
+
   name = file.text()
 
   // An empty __init__.py is a valid catalog too, and a shell pattern could name one by mistake.
@@ -116,17 +121,34 @@ fn is_same_catalog(first: Path, second: Path) -> Bool {
 // A catalog that's up to date isn't replaced. It's still synced, in case the run that wrote it was
 // interrupted.
 fn save(plan: Plan) {
+  claim never uses files except [io.update]
+  claim before io.update(path, _, _, _) { path == plan.file.path() }
+
   io.update(plan.file.path(), current => {
-    // A translator may have saved the catalog since it was read.
-    if current != plan.contents { fail io.error(plan.file.path(), :changed) }
-    if plan.update.new_file is some(text) { copy text.bytes } else { copy plan.contents }
+    claim if succeeds {
+      current is some(was) and (result == was or update.may_replace(was, result))
+    }
+
+    plan.replacement(current) else fail io.error(plan.file.path(), :changed)
   })
+}
+
+// Returns none if a translator has saved the catalog since it was read.
+fn Plan.replacement(self, current: [u8]?) -> List<u8>? {
+  claim (result is not none) == (current == @contents)
+  claim if result is some(saved) { saved == (@update.new_file?.bytes else @contents) }
+
+  if current != @contents { return none }
+  if @update.new_file is some(text) { copy text.bytes } else { copy @contents }
 }
 
 // Returns the exit code.
 fn run(options: Options) -> u8 {
   claim if options.dry_run { save never called }
   claim before save(_) { plan_catalogs returned _ }
+
+  // A failure is never hidden by an exit code of 0.
+  claim if result == 0 { plan_catalogs returned _ and save never failed }
 
   plans = plan_catalogs(options) catch e {
     print_problem(match e {

@@ -23,6 +23,8 @@ pub fn plan(file: [u8], messages: Messages) -> Update {
     rules.is_up_to_date(po_reader.read(file).entries, messages)
   }
 
+  claim if succeeds and result.new_file is some(text) { may_replace(file, text) }
+
   // Together these say that a second run has nothing to write.
   claim if succeeds {
     is_settled(po_reader.read(result.new_file?.bytes else file), messages)
@@ -37,6 +39,14 @@ pub fn plan(file: [u8], messages: Messages) -> Update {
   new_file: Text? = if after == before { none } else { write_checked(after) }
   proof rules_hold_of_equal(before, messages, after, po_reader.read(new_file?.bytes else file))
   Update { new_file, report: report.describe(before.entries, after.entries) }
+}
+
+// What every save has to keep to, whichever messages it's for.
+pub spec fn may_replace(old_file: [u8], new_file: [u8]) -> Bool {
+  po_reader.read(old_file) returns before
+    and po_reader.read(new_file) returns after
+    and rules.loses_nothing(before.entries, after.entries)
+    and rules.marks_all_doubts(before.entries, after.entries)
 }
 
 // Running again on the text that was saved leaves the file byte for byte as it is.
