@@ -1,5 +1,7 @@
 // Reads a PO file. Whatever it doesn't understand is refused, since skipping it could lose a
 // translation when the file is written back.
+part proofs/po_reader
+
 import ./catalog { Catalog, Entry, Message, MessageKey, Translation, Wording, header_key }
 import ./po_writer { unused_form_prefix }
 import ./quoting { unquote }
@@ -52,11 +54,25 @@ pub fn read(file: [u8]) -> Catalog {
 fn refuse(line: Int, problem: Problem) { fail Malformed { line, problem } }
 
 fn lines_of(file: [u8]) -> List<Line> {
+  // Every line that has anything on it is kept, in order.
+  claim if succeeds {
+    result.map(line => line.text.bytes) == filled_lines(raw_lines(file))
+  }
+
   var lines = List<Line>()
   for index, bytes in (file.strip_prefix("\u{feff}") else file).split('\n').list() {
+    invariant lines.map(line => line.text.bytes) == filled_lines(raw_lines(file)[..index])
+
     whole = bytes.trim().utf8() else fail Malformed { line: index + 1, problem: :not_utf8 }
     var text = whole
-    while text.strip_prefix("#~") is some(rest) { text = rest.trim_start() }
+    while text.strip_prefix("#~") is some(rest) {
+      invariant unmarked(text) == unmarked(whole) and text.size <= whole.size
+      invariant (text.size < whole.size) or text == whole
+      invariant text == whole or whole.starts_with("#~")
+
+      text = rest.trim_start()
+    }
+
     if text.is_empty() { continue }
 
     // A retired entry's #| lines begin with #~|.
@@ -74,8 +90,20 @@ fn lines_of(file: [u8]) -> List<Line> {
 
 // Blank lines mean nothing in PO. An entry ends where its msgstr fields do.
 fn blocks_of(take lines: List<Line>) -> List<Block> {
+  // Every line goes into one block, in order, and only the last block can be just comments.
+  claim result.flat_map(block => block.code) == (old lines).filter(line => not is_comment(line))
+  claim result.flat_map(block => block.comments) == (old lines).filter(line => is_comment(line))
+  claim every index in 0..result.size - 1 { result[index].code.size > 0 }
+
   var blocks = List<Block>(), block = Block {}, has_msgstr = false
-  for line in take lines {
+  for at, line in take lines {
+    invariant blocks.flat_map(done => done.code) + block.code
+      == (old lines)[..at].filter(done => not is_comment(done))
+    invariant blocks.flat_map(done => done.comments) + block.comments
+      == (old lines)[..at].filter(done => is_comment(done))
+    invariant every done in blocks { done.code.size > 0 }
+    invariant if has_msgstr { block.code.size > 0 }
+
     is_msgstr = line.text.starts_with("msgstr")
     if has_msgstr and not is_msgstr and not line.text.starts_with("\"") {
       blocks.push(replace(edit block, Block {}))
