@@ -29,8 +29,16 @@ data Block { comments: List<Line> = [], code: List<Line> = [] }
 data Field { line: Int, keyword: Text, contents: List<u8> }
 
 pub fn read(file: [u8]) -> Catalog {
+  // No block is skipped or overwritten, and each keeps all that's in it.
+  claim if succeeds {
+    every block in blocks_of(lines_of(file)) { has_block(result, block) }
+  }
+
   var catalog = Catalog {}
-  for block in blocks_of(lines_of(file)) {
+  blocks = blocks_of(lines_of(file))
+  for at, block in blocks {
+    invariant every done in blocks[..at] { has_block(catalog, done) }
+
     first = block.code.first() else {
       catalog.closing_comments = block.comments.map(line => line.text)
       continue
@@ -120,6 +128,7 @@ fn blocks_of(take lines: List<Line>) -> List<Block> {
 
 fn read_entry(block: Block) -> (MessageKey, Entry) {
   require not block.code.is_empty()
+  claim if succeeds { has_strings(block, result.0, result.1) }
 
   first = block.code[0]
   if block.code.first_where(line => line.is_retired != first.is_retired) is some(odd) {
@@ -130,6 +139,11 @@ fn read_entry(block: Block) -> (MessageKey, Entry) {
   wording = take_wording(edit fields, first.number)
   var forms = List<Text>()
   loop {
+    invariant wording_text(wording.key, wording.plural)
+        + joined(forms)
+        + contents_of(fields.items())
+      == strings_on(block.code)
+
     keyword = if wording.plural is none { "msgstr" } else { "msgstr[{forms.size}]" }
     forms.push(take_field(edit fields, keyword) else break)
     if wording.plural is none { break }
@@ -144,7 +158,14 @@ fn read_entry(block: Block) -> (MessageKey, Entry) {
     is_retired: first.is_retired,
   }
 
-  for comment in block.comments { add_comment(edit entry, comment.text) }
+  spec as_read = entry
+  for comment in block.comments {
+    invariant entry.translation.forms == as_read.translation.forms
+    invariant entry.message.plural == as_read.message.plural
+
+    add_comment(edit entry, comment.text)
+  }
+
   (wording.key, entry)
 }
 
@@ -161,6 +182,9 @@ fn read_previous_wording(comments: [Line]) -> Wording? {
 }
 
 fn add_comment(edit entry: Entry, comment: Str) {
+  claim entry.translation.forms == old entry.translation.forms
+  claim entry.message.plural == old entry.message.plural
+
   if comment.strip_prefix("#.") is some(note) {
     entry.message.notes.push(note.trim_prefix(" "))
   } else if comment.strip_prefix("#:") is some(references) {
@@ -184,14 +208,20 @@ fn unused_form_in(comment: Str) -> Text? {
 }
 
 fn fields_of(lines: [Line]) -> Deque<Field> {
+  claim if succeeds { contents_of(result.items()) == strings_on(lines) }
+
   var fields = Deque<Field>()
-  for line in lines {
+  for at, line in lines {
+    invariant contents_of(fields.items()) == strings_on(lines[..at])
+
     keyword = line.text.cut('"').0
-    contents = unquote(line.text.trim_prefix(keyword))
-      else fail Malformed { line: line.number, problem: :bad_string }
+    contents = string_on(line) else fail Malformed { line: line.number, problem: :bad_string }
+    spec earlier = fields.items()
+    prove strings_on(lines[..at + 1]) == strings_on(lines[..at]) + contents
     if keyword.is_empty() {
       edit field = fields.last() else fail Malformed { line: line.number, problem: :stray_string }
       field.contents.extend(contents)
+      proof last_is_continued(earlier, fields.items(), contents)
     } else {
       fields.push_back(Field { line: line.number, keyword: keyword.trim(), contents })
     }
@@ -200,7 +230,15 @@ fn fields_of(lines: [Line]) -> Deque<Field> {
   fields
 }
 
+// Returns what's in the quotes after the line's keyword, if it has one.
+fn string_on(line: Line) -> List<u8>? { unquote(line.text.trim_prefix(line.text.cut('"').0)) }
+
 fn take_wording(edit fields: Deque<Field>, line: Int) -> Wording {
+  claim if succeeds {
+    wording_text(result.key, result.plural) + contents_of(fields.items())
+      == contents_of((old fields).items())
+  }
+
   context = take_field(edit fields, "msgctxt")
   id = take_field(edit fields, "msgid") else fail Malformed { line, problem: :bad_entry }
   Wording { key: MessageKey { context, id }, plural: take_field(edit fields, "msgid_plural") }
@@ -208,6 +246,10 @@ fn take_wording(edit fields: Deque<Field>, line: Int) -> Wording {
 
 // Removes the first field and returns its text, if it has this keyword.
 fn take_field(edit fields: Deque<Field>, keyword: Str) -> Text? {
+  claim if succeeds {
+    text_or_nothing(result) + contents_of(fields.items()) == contents_of((old fields).items())
+  }
+
   if (try fields.first()).keyword != keyword { return none }
   field = try fields.pop_front()
   text = field.contents.utf8() else fail Malformed { line: field.line, problem: :not_utf8 }

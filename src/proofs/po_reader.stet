@@ -22,3 +22,42 @@ spec fn filled_lines(raw: [[u8]]) -> [[u8]] {
 }
 
 spec fn is_comment(line: Line) -> Bool { line.text.starts_with("#") }
+
+spec fn strings_on(lines: [Line]) -> [u8] { lines.flat_map(line => string_on(line) else []) }
+
+spec fn contents_of(fields: [Field]) -> [u8] { fields.flat_map(field => field.contents) }
+
+spec fn joined(texts: [Text]) -> [u8] { texts.flat_map(text => text.bytes) }
+
+spec fn text_or_nothing(text: Text?) -> [u8] {
+  if text is some(found) { found.bytes } else { [] }
+}
+
+spec fn wording_text(key: MessageKey, plural: Text?) -> [u8] {
+  text_or_nothing(key.context) + key.id.bytes + text_or_nothing(plural)
+}
+
+// The entry's context, id, plural and forms are the block's strings, byte for byte and in order.
+spec fn has_strings(block: Block, key: MessageKey, entry: Entry) -> Bool {
+  wording_text(key, entry.message.plural) + joined(entry.translation.forms)
+    == strings_on(block.code)
+}
+
+spec fn has_block(catalog: Catalog, block: Block) -> Bool {
+  if block.code.size == 0 {
+    catalog.closing_comments == block.comments.map(line => line.text)
+  } else {
+    (catalog.header is some(header) and has_strings(block, header_key, header))
+      or any key, entry in catalog.entries { has_strings(block, key, entry) }
+  }
+}
+
+proof fn last_is_continued(before: [Field], after: [Field], more: [u8]) {
+  require after.size == before.size > 0
+  require after[..after.size - 1] == before[..before.size - 1]
+  require after[after.size - 1].contents == before[before.size - 1].contents + more
+  claim contents_of(after) == contents_of(before) + more
+
+  prove before == before[..before.size - 1] + [before[before.size - 1]]
+  prove after == before[..before.size - 1] + [after[after.size - 1]]
+}
