@@ -129,6 +129,7 @@ fn blocks_of(take lines: List<Line>) -> List<Block> {
 fn read_entry(block: Block) -> (MessageKey, Entry) {
   require not block.code.is_empty()
   claim if succeeds { has_strings(block, result.0, result.1) }
+  claim if succeeds { has_comments(block.comments, result.1.translation) }
 
   first = block.code[0]
   if block.code.first_where(line => line.is_retired != first.is_retired) is some(odd) {
@@ -159,11 +160,12 @@ fn read_entry(block: Block) -> (MessageKey, Entry) {
   }
 
   spec as_read = entry
-  for comment in block.comments {
+  for at, comment in block.comments {
+    invariant has_comments(block.comments[..at], entry.translation)
     invariant entry.translation.forms == as_read.translation.forms
     invariant entry.message.plural == as_read.message.plural
 
-    add_comment(edit entry, comment.text)
+    add_comment(edit entry, comment)
   }
 
   (wording.key, entry)
@@ -181,10 +183,19 @@ fn read_previous_wording(comments: [Line]) -> Wording? {
   wording
 }
 
-fn add_comment(edit entry: Entry, comment: Str) {
+fn add_comment(edit entry: Entry, line: Line) {
   claim entry.translation.forms == old entry.translation.forms
   claim entry.message.plural == old entry.message.plural
+  claim entry.translation.comments == old entry.translation.comments + comment_on(line)
+  claim entry.translation.unused_forms == match unused_form_in(line.text) {
+    some(form) => old entry.translation.unused_forms + [form]
+    none => old entry.translation.unused_forms
+  }
 
+  claim entry.translation.needs_review
+    == (old entry.translation.needs_review or is_fuzzy(line.text))
+
+  comment = line.text
   if comment.strip_prefix("#.") is some(note) {
     entry.message.notes.push(note.trim_prefix(" "))
   } else if comment.strip_prefix("#:") is some(references) {
@@ -204,6 +215,10 @@ fn add_comment(edit entry: Entry, comment: Str) {
 }
 
 fn unused_form_in(comment: Str) -> Text? {
+  claim if result is some(form) {
+    comment.strip_prefix(unused_form_prefix) is some(quoted) and unquote(quoted) == form.bytes
+  }
+
   (try unquote(try comment.strip_prefix(unused_form_prefix))).into_text()
 }
 

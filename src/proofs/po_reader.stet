@@ -43,12 +43,45 @@ spec fn has_strings(block: Block, key: MessageKey, entry: Entry) -> Bool {
     == strings_on(block.code)
 }
 
+// Any comment is a translator's, unless it's a note, a reference, flags or a previous wording.
+spec fn is_translators(comment: Str) -> Bool {
+  not (comment.starts_with("#.")
+    or comment.starts_with("#:")
+    or comment.starts_with("#,")
+    or comment.starts_with("#|"))
+}
+
+spec fn comment_on(line: Line) -> [[u8]] {
+  if is_translators(line.text) and unused_form_in(line.text) is none {
+    [if line.text.starts_with("#") { line.text.bytes[1..] } else { line.text.bytes }]
+  } else {
+    []
+  }
+}
+
+spec fn is_fuzzy(comment: Str) -> Bool {
+  comment.starts_with("#,")
+    and any flag in comment.bytes[2..].parts(',') { flag.word_list().has("fuzzy") }
+}
+
+// The translation has each translator's comment, in order, and is marked for review if the file
+// was.
+spec fn has_comments(lines: [Line], translation: Translation) -> Bool {
+  translation.comments == lines.flat_map(line => comment_on(line))
+    and translation.unused_forms == lines.filter_map(line => unused_form_in(line.text))
+    and translation.needs_review == lines.any(line => is_fuzzy(line.text))
+}
+
+spec fn is_read_from(block: Block, key: MessageKey, entry: Entry) -> Bool {
+  has_strings(block, key, entry) and has_comments(block.comments, entry.translation)
+}
+
 spec fn has_block(catalog: Catalog, block: Block) -> Bool {
   if block.code.size == 0 {
     catalog.closing_comments == block.comments.map(line => line.text)
   } else {
-    (catalog.header is some(header) and has_strings(block, header_key, header))
-      or any key, entry in catalog.entries { has_strings(block, key, entry) }
+    (catalog.header is some(header) and is_read_from(block, header_key, header))
+      or any key, entry in catalog.entries { is_read_from(block, key, entry) }
   }
 }
 
