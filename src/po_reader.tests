@@ -1,3 +1,5 @@
+import random
+import ./layouts
 import ./po_writer { write }
 
 const every_part = """
@@ -115,4 +117,12 @@ test "any wording and any forms read back the same" (
   entry = Entry { message: Message { plural: wording.plural }, translation, is_retired }
   catalog = Catalog { entries: Map.of_pairs([(wording.key, entry)]) }
   expect read(write(catalog)) == catalog
+}
+
+test "a catalog is read whole, however it's laid out" (seed: u64) {
+  var rng = random.new(seed)
+  catalog = layouts.any_catalog(edit rng)
+  found = read(layouts.any_layout(edit rng, catalog))
+  expect found == catalog and found.entries.keys() == catalog.entries.keys()
+  expect read(write(found)) == catalog
 }
