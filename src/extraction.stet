@@ -2,7 +2,7 @@
 import printf
 import ./catalog { Message, MessageKey, Messages, Wording, header_key }
 import ./keywords { Keyword, Position }
-import ./python_source { Call, Note, PythonSource }
+import ./python_source { Call, Note, PythonSource, Scan }
 
 pub table Problem    | message: Str {
   not_literal        | "skipped a call whose message isn't literal text"
@@ -26,7 +26,18 @@ pub fn Extraction.new(own_keywords: [Keyword], note_tag: Str) -> Extraction {
 }
 
 pub fn Extraction.add_file(edit self, name: Str, source: [u8]) -> List<Warning> {
-  scan = PythonSource.scan(source, @keywords.keys(), @note_tag)
+  @add_scan(name, PythonSource.scan(source, @keywords.keys(), @note_tag))
+}
+
+fn Extraction.add_scan(edit self, name: Str, scan: Scan) -> List<Warning> {
+  // A message that's left out has its translation retired, so no call is skipped without cause, or
+  // without a warning.
+  claim every call in scan.calls {
+    is_gathered(call, @keywords, @messages)
+      or (not is_usable(call, @keywords) and is_warned_of(call, result))
+  }
+
+  claim keeps_messages(old @messages, @messages)
 
   // A catalog's references are separated by spaces.
   file = printf.replace_control_chars(name).replace(" ", "%20")
@@ -43,6 +54,12 @@ pub fn Extraction.add_file(edit self, name: Str, source: [u8]) -> List<Warning> 
   }
 
   for index, call in scan.calls {
+    invariant identical(@keywords, old @keywords) and keeps_messages(old @messages, @messages)
+    invariant every done in scan.calls[..index] {
+      is_gathered(done, @keywords, @messages)
+        or (not is_usable(done, @keywords) and is_warned_of(done, warnings))
+    }
+
     @add_call(call, "{file}:{call.line}", notes_by_call[index]) catch problem {
       warnings.push(Warning { line: call.line, problem })
     }
@@ -71,6 +88,10 @@ fn calls_for(note: Note, by_line: Map<Int, List<Int>>) -> List<Int> {
 }
 
 fn Extraction.add_call(edit self, call: Call, reference: Str, notes: [Note]) {
+  claim is_gathered(call, @keywords, @messages) or (fails and not is_usable(call, @keywords))
+  claim keeps_messages(old @messages, @messages)
+  claim identical(@keywords, old @keywords)
+
   keyword = @keywords.get(call.function) else panic("Python only reports the functions it's given")
   wording = wording_of(call, keyword)
   if wording.key == header_key { fail Problem.empty }
@@ -96,4 +117,42 @@ fn text_at(call: Call, position: Position) -> Text {
   some(some(text)) = call.arguments.get(position - 1) else fail Problem.not_literal
   if text.has(0) or text.has(4) { fail Problem.reserved_character }
   text
+}
+
+spec fn argument(call: Call, position: Position) -> Text? {
+  if position <= call.arguments.size { call.arguments[position - 1] } else { none }
+}
+
+spec fn is_plain_text(call: Call, position: Position) -> Bool {
+  argument(call, position) is some(text) and not text.has(0) and not text.has(4)
+}
+
+// The call's message, context and plural are literal text that a catalog can hold.
+spec fn is_usable(call: Call, keywords: Map<Text, Keyword>) -> Bool {
+  keywords.get(call.function) is some(keyword)
+    and is_plain_text(call, keyword.id)
+    and (if keyword.context is some(position) { is_plain_text(call, position) })
+    and (if keyword.plural is some(position) { is_plain_text(call, position) })
+    and (keyword.context is not none or argument(call, keyword.id) != "")
+}
+
+// The call's text is a message, under the call's context, and has a plural if the call does.
+spec fn is_gathered(call: Call, keywords: Map<Text, Keyword>, messages: Messages) -> Bool {
+  keyword = keywords.get(call.function) else return false
+  id = argument(call, keyword.id) else return false
+  context = if keyword.context is some(position) { argument(call, position) } else { none }
+  is_usable(call, keywords)
+    and messages.get(MessageKey { context, id }) is some(message)
+    and (keyword.plural is none or message.plural is not none)
+}
+
+spec fn is_warned_of(call: Call, warnings: [Warning]) -> Bool {
+  any warning in warnings { warning.line == call.line }
+}
+
+// No message goes, and none changes the plural that it has.
+spec fn keeps_messages(before: Messages, after: Messages) -> Bool {
+  every key, was in before {
+    after.get(key) is some(now) and (was.plural is none or now.plural == was.plural)
+  }
 }
