@@ -109,3 +109,145 @@ test "a note that's near no message gets a warning" {
   expect extract(source).1
     == [Warning { line: 1, problem: :stray_note }, Warning { line: 4, problem: :stray_note }]
 }
+
+// Each $ stands for what's nested there. The place is on one line, unless it has a \n.
+table Statement | template: Str {
+  plain         | "$"
+  default_value | "def f(x=$): pass"
+  keyword_only  | "async def f(*, x=$): pass"
+  annotation    | "def f() -> $: pass"
+  decorator     | "@route($)\ndef f(): pass"
+  class_keyword | "class C(B, label=$): pass"
+  method        | "class C:\n\tdef f(self):\n\t\treturn $"
+  dead_code     | "if False:\n  pass\nelif 0:\n  x: str = $"
+  loop_else     | "for x in y: pass\nelse: x += $"
+  handler       | "try: pass\nexcept* E: raise E($) from None"
+  finally_block | "try: pass\nfinally: assert x, $"
+  with_item     | "with a, dialog($) as b: pass"
+  case_guard    | "match x:\n  case 1 if $: pass"
+  target        | "del x[$]"
+  continued     | "x = 1; y = \\\n  $"
+  after_string  | "'''\n_('no')\n\u{c}\u{2028}'''\n$  # _('no')"
+}
+
+table Expression | template: Str {
+  argument       | "f(1, $)"
+  named          | "f(key=$)"
+  starred        | "f(*$)"
+  receiver       | "$.format(x)"
+  formatted      | "($ % x)"
+  dict_key       | "\{$: 1}"
+  comprehension  | "[x for x in y if $]"
+  lambda_body    | "(lambda: $)"
+  conditional    | "(a if b else $)"
+  walrus         | "(x := $)"
+  slice          | "x[1:$]"
+  next_line      | "[\n  $,\n]"
+  count          | "ngettext('outer', 'outers', $)"
+}
+
+// Every function that README.md lists, with C, M and P for its context, message and plural.
+const signatures: List<Text> = [
+  "_(M)",
+  "N_(M)",
+  "gettext_noop(M)",
+  "gettext(M)",
+  "lazy_gettext(M)",
+  "gettext_lazy(M)",
+  "ngettext(M, P, n)",
+  "lazy_ngettext(M, P, n)",
+  "ngettext_lazy(M, P, n)",
+  "pgettext(C, M)",
+  "lazy_pgettext(C, M)",
+  "pgettext_lazy(C, M)",
+  "npgettext(C, M, P, n)",
+  "lazy_npgettext(C, M, P, n)",
+  "npgettext_lazy(C, M, P, n)",
+]
+
+table Owner | prefix: Str {
+  nobody    | ""
+  a_module  | "gettext."
+  a_result  | "self.catalogs[0].get()."
+}
+
+// Each # stands for a number, which makes the text unique.
+table Spelling | source: Str         | text: Str {
+  single       | `'a #'`             | "a #"
+  escaped      | `"\"\u00e9\x21\n#"` | "\"é!\n#"
+  raw          | `r'\n#'`            | `\n#`
+  adjacent     | "(u'語'\n \"#\")"   | "語#"
+  sum          | `'a' + (' ' + '#')` | "a #"
+  triple       | "''' a\n  # '''"    | " a\n  # "
+}
+
+type Signature = Int where 0 <= it < 15
+type Nesting = List<Expression> where it.size <= 4
+
+data Use {
+  statement: Statement,
+  nesting: Nesting,
+  owner: Owner,
+  signature: Signature,
+  spelling: Spelling,
+}
+
+// Checks that a file of these calls gives exactly their messages, each with its line.
+fn check_calls(calls: [Use], line_end: Str) {
+  var source = "", expected = Messages()
+  for index, use in calls {
+    var template: Text = use.statement.template
+    for expression in use.nesting { template = template.replace("$", expression.template) }
+
+    signature = signatures[use.signature]
+    var call = use.owner.prefix + signature
+    for role in ["C", "M", "P"] {
+      call = call.replace(role, use.spelling.source.replace("#", "{index}{role.lower_ascii()}"))
+    }
+
+    line = 1 + source.count("\n") + template.cut('$').0.count("\n")
+    source.add(template.replace("$", call) + "\n")
+
+    text = use.spelling.text
+    context: Text? = if signature.has('C') { text.replace("#", "{index}c") } else { none }
+    plural: Text? = if signature.has('P') { text.replace("#", "{index}p") } else { none }
+    expected[MessageKey { context, id: text.replace("#", "{index}m") }] = Message {
+      plural,
+      references: ["a.py:{line}"],
+    }
+  }
+
+  (messages, warnings) = extract(source.replace("\n", line_end))
+  expect warnings == []
+  expect messages.has(MessageKey { id: "outer" }) == calls.any(use => use.nesting.has(:count))
+  expect messages.filter_map((key, message) => if key.id == "outer" {
+    none
+  } else {
+    some((key, message))
+  }) == expected.map((key, message) => (key, message))
+}
+
+test "every call is found, wherever it is and however it's spelled" (
+  calls: List<Use>,
+  is_crlf: Bool,
+) {
+  check_calls(calls, if is_crlf { "\r\n" } else { "\n" })
+}
+
+test "each function is found in each place" {
+  signature: Signature = each(0..15)
+  var calls = List<Use>()
+  for statement in Statement.all {
+    for expression in Expression.all {
+      calls.push(Use {
+        statement,
+        nesting: [expression],
+        owner: :nobody,
+        signature,
+        spelling: :single,
+      })
+    }
+  }
+
+  check_calls(calls, "\n")
+}
