@@ -1,4 +1,5 @@
 // These tests run the real main on a simulated machine.
+import file_details
 import system { FakeDisk, FakeEnv }
 import server/scenarios {
   CommandResult, check_all_or_nothing, check_concurrent, main_host, read_file, run_command,
@@ -199,4 +200,17 @@ test "a translator's save during a run isn't overwritten"
   io.save("fr.po", french)
   expect save(plans[0]) fails io.Error { reason: :changed, .. }
   expect io.read_text("fr.po") == french
+}
+
+test "source that can't be read stops the run, so that its messages aren't retired"
+    with Env = FakeEnv.new(), Fs, Disk, FileInfo, FileControl = FakeDisk.new() {
+  Env.arguments = ["app", "fr.po"]
+  Fs.files["app/a.py"] = copy "_('Open')".bytes
+  Fs.files["app/ui/b.py"] = copy "_('Print')".bytes
+  io.save("fr.po", french)
+  file_details.chmod(if each(true, false) { "app/ui" } else { "app/ui/b.py" }, 0)
+
+  options = cli.read<Options>("msgupdate")
+  expect plan_catalogs(options) fails io.Error { reason: :denied, .. }
+  expect run(options) == 1 and io.read_text("fr.po") == french
 }
