@@ -58,3 +58,35 @@ test "an entry that's blank or still in use isn't a predecessor" {
   predecessors = Predecessors(entries, Map.of_pairs([(in_use, Message {})]))
   expect predecessors.find(MessageKey { id: "Page 3" }) is none
 }
+
+// With so few letters, wordings are often close, tied, or just either side of 70%.
+type Word = List<Bool> where 1 <= it.size <= 7
+
+fn spelled(word: Word) -> Text {
+  word.map(is_a => if is_a { "a" } else { "b" }).join("")
+}
+
+// How many characters match in order, straight from the definition.
+fn matching(a: [Bool], b: [Bool]) -> Int {
+  if a.is_empty() or b.is_empty() { return 0 }
+  if a[0] == b[0] { return 1 + matching(a[1..], b[1..]) }
+  max(matching(a[1..], b), matching(a, b[1..]))
+}
+
+test "the predecessor is the first of the closest, if that's 70% alike" (
+  word: Word,
+  old_words: List<Word>,
+) {
+  var best: Text? = none, best_share = 0.0
+  for old_word in old_words {
+    common = 2 * matching(word, old_word)
+    total = word.size + old_word.size
+    share = F64(common) / F64(total)
+    if 10 * common >= 7 * total and share > best_share {
+      (best, best_share) = (spelled(old_word), share)
+    }
+  }
+
+  entries = Map.of(old_words, old_word => (MessageKey { id: spelled(old_word) }, translated()))
+  expect Predecessors(entries, Messages()).find(MessageKey { id: spelled(word) })?.id == best
+}
