@@ -22,6 +22,13 @@ pub fn describe(before: Entries, after: Entries) -> Text {
 }
 
 fn items_of(before: Entries, after: Entries) -> List<Item> {
+  // There's an item for each translation that needs review, and for each message that has gone.
+  claim result.count(item => item.status is :doubtful) == after.entry_list()
+    .count(now => now.value.translation.needs_review and not now.value.is_retired)
+  claim result.count(item => item.status is :retired) == before.entry_list().count(
+    was => not was.value.is_retired and not (after.get(was.key) is some(now) and not now.is_retired)
+  )
+
   var items = List<Item>()
   for key, entry in after {
     status = status_in_use(before.get(key), entry) else continue
