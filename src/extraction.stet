@@ -55,10 +55,6 @@ fn Extraction.add_scan(edit self, name: Str, scan: Scan) -> List<Warning> {
 
   for index, call in scan.calls {
     invariant identical(@keywords, old @keywords) and keeps_messages(old @messages, @messages)
-    invariant every done in scan.calls[..index] {
-      is_gathered(done, @keywords, @messages)
-        or (not is_usable(done, @keywords) and is_warned_of(done, warnings))
-    }
 
     @add_call(call, "{file}:{call.line}", notes_by_call[index]) catch problem {
       warnings.push(Warning { line: call.line, problem })

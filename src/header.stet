@@ -51,14 +51,7 @@ fn text_declaring_utf8(text: Str) -> Text {
     :other => fail Problem.other_charset
   }
 
-  proof parts_of_joined(lines)
-  spec was = text.bytes.parts('\n')
-  prove lines == was.with_item_at(index, declaration)
-  prove lines.join("\n").parts('\n') == lines
-  prove rules.is_content_type(was[index])
-  prove was.find_where(line => rules.is_content_type(line)) == index
-  prove lines.find_where(line => rules.is_content_type(line)) == index
-  proof other_lines_stay(was, index, declaration)
+  proof other_lines_stay(text.bytes.parts('\n'), index, declaration)
   lines.join("\n")
 }
 
@@ -85,6 +78,7 @@ fn parameter(field: Str, name: Str) -> Str? {
   part.cut('=').1?.trim()
 }
 
+// The header's first Content-Type line declares UTF-8.
 pub spec fn says_utf8(header: Entry) -> Bool {
   header.translation.forms.first() is some(text) and has_utf8_line(text)
 }

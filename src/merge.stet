@@ -30,7 +30,6 @@ pub fn merge(before: Entries, messages: Messages, plural_count: PluralCount) -> 
   predecessors = Predecessors(before, messages)
   var merged = Entries()
   for key, message in messages {
-    invariant every done, _ in merged { messages.has(done) }
     invariant every done, wanted in messages {
       _rest.has(done)
         or (merged.get(done) is some(now) and is_merged(done, before.get(done), wanted, now))

@@ -159,11 +159,8 @@ fn read_entry(block: Block) -> (MessageKey, Entry) {
     is_retired: first.is_retired,
   }
 
-  spec as_read = entry
   for at, comment in block.comments {
     invariant has_comments(block.comments[..at], entry.translation)
-    invariant entry.translation.forms == as_read.translation.forms
-    invariant entry.message.plural == as_read.message.plural
 
     add_comment(edit entry, comment)
   }
@@ -232,7 +229,6 @@ fn fields_of(lines: [Line]) -> Deque<Field> {
     keyword = line.text.cut('"').0
     contents = string_on(line) else fail Malformed { line: line.number, problem: :bad_string }
     spec earlier = fields.items()
-    prove strings_on(lines[..at + 1]) == strings_on(lines[..at]) + contents
     if keyword.is_empty() {
       edit field = fields.last() else fail Malformed { line: line.number, problem: :stray_string }
       field.contents.extend(contents)

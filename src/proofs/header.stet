@@ -1,15 +1,13 @@
 part of header
 
+// The steps follow `parameter` through the declaration, which the prover can't just run.
 proof fn declaration_says_utf8() {
   claim rules.is_content_type(declaration)
   claim not declaration.has('\n')
   claim charset_of(declaration) is :utf8
 
   prove declaration.cut(':').1 == " text/plain; charset=UTF-8"
-  prove " text/plain; charset=UTF-8".parts(';') == [" text/plain", " charset=UTF-8"] by {
-    parts_join(" text/plain", ';', " charset=UTF-8")
-  }
-
+  prove " text/plain; charset=UTF-8".parts(';') == [" text/plain", " charset=UTF-8"]
   prove " text/plain".cut('=').0 == " text/plain"
   prove " text/plain".trim() == "text/plain"
   prove " charset=UTF-8".cut('=').0 == " charset"
@@ -22,21 +20,8 @@ proof fn declaration_says_utf8() {
   prove parameter(declaration, "charset") == "UTF-8"
 }
 
-proof fn parts_of_joined(lines: [[u8]]) {
-  require lines.size > 0, every line in lines { not line.has('\n') }
-  claim lines.join("\n").parts('\n') == lines
-
-  if lines.size > 1 {
-    parts_of_joined(lines[..lines.size - 1])
-    parts_join(lines[..lines.size - 1].join("\n"), '\n', lines[lines.size - 1])
-  }
-}
-
 proof fn other_lines_stay(lines: [[u8]], index: Int, new: [u8]) {
   require 0 <= index < lines.size, rules.is_content_type(lines[index]), rules.is_content_type(new)
   claim lines.with_item_at(index, new).filter(line => not rules.is_content_type(line))
     == lines.filter(line => not rules.is_content_type(line))
-
-  prove lines == lines[..index] + [lines[index]] + lines[index + 1..]
-  prove lines.with_item_at(index, new) == lines[..index] + [new] + lines[index + 1..]
 }

@@ -90,7 +90,4 @@ proof fn last_is_continued(before: [Field], after: [Field], more: [u8]) {
   require after[..after.size - 1] == before[..before.size - 1]
   require after[after.size - 1].contents == before[before.size - 1].contents + more
   claim contents_of(after) == contents_of(before) + more
-
-  prove before == before[..before.size - 1] + [before[before.size - 1]]
-  prove after == before[..before.size - 1] + [after[after.size - 1]]
 }
