@@ -34,10 +34,15 @@ pub fn read(file: [u8]) -> Catalog {
     every block in blocks_of(lines_of(file)) { has_block(result, block) }
   }
 
+  claim if succeeds {
+    entry_count(result) == blocks_of(lines_of(file)).count(block => block.code.size > 0)
+  }
+
   var catalog = Catalog {}
   blocks = blocks_of(lines_of(file))
   for at, block in blocks {
     invariant every done in blocks[..at] { has_block(catalog, done) }
+    invariant entry_count(catalog) == blocks[..at].count(done => done.code.size > 0)
 
     first = block.code.first() else {
       catalog.closing_comments = block.comments.map(line => line.text)

@@ -76,6 +76,10 @@ spec fn is_read_from(block: Block, key: MessageKey, entry: Entry) -> Bool {
   has_strings(block, key, entry) and has_comments(block.comments, entry.translation)
 }
 
+spec fn entry_count(catalog: Catalog) -> Int {
+  catalog.entries.size + if catalog.header is none { 0 } else { 1 }
+}
+
 spec fn has_block(catalog: Catalog, block: Block) -> Bool {
   if block.code.size == 0 {
     catalog.closing_comments == block.comments.map(line => line.text)
