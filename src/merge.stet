@@ -35,6 +35,7 @@ pub fn merge(before: Entries, messages: Messages, plural_count: PluralCount) -> 
         or (merged.get(done) is some(now) and is_merged(done, before.get(done), wanted, now))
     }
 
+    // Each new entry so far comes from its own predecessor.
     invariant every done, now in merged {
       if not before.has(done) {
         rules.starts_from(before, predecessors.find(done), now.translation, now.message.plural)

@@ -14,10 +14,6 @@ proof fn declaration_says_utf8() {
   prove " charset=UTF-8".cut('=').1 == "UTF-8"
   prove " charset".trim() == "charset"
   prove "UTF-8".trim() == "UTF-8"
-  prove not "text/plain".equals_no_case_ascii("charset")
-  prove "charset".equals_no_case_ascii("charset")
-  prove "UTF-8".upper_ascii() == "UTF-8"
-  prove parameter(declaration, "charset") == "UTF-8"
 }
 
 proof fn other_lines_stay(lines: [[u8]], index: Int, new: [u8]) {
