@@ -129,6 +129,8 @@ fn save(plan: Plan) {
       current is some(was) and (result == was or update.may_replace(was, result))
     }
 
+    claim if succeeds { result == plan.replacement(current) }
+
     plan.replacement(current) else fail io.error(plan.file.path(), :changed)
   })
 }
