@@ -30,6 +30,15 @@ test "a file is read in the encoding that it declares" {
   expect arguments_in("\u{feff}_('é')") == ["é"]
 }
 
+test "an encoding is only declared on the first two lines, however lines end" {
+  source = ["# A script", "open(name, encoding=latin1)", "_('é')"].join(each("\n", "\r\n", "\r"))
+  expect arguments_in(source) == ["é"]
+}
+
+test "the lines that declare an encoding may use it" {
+  expect arguments_in(concat(["# coding: latin-1, by Zo", [0xe9], "\n_('", [0xe9], "')"])) == ["é"]
+}
+
 test "what Python can't parse is refused" {
   expect calls_in("x = 1\nprint 'a'") fails InvalidSource { line: 2, .. }
   expect calls_in(concat(["\n\n\n_('", [0xe9], "')"])) fails InvalidSource { .. }
