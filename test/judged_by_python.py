@@ -1,0 +1,65 @@
+#!/usr/bin/env python3
+"""Runs the built program on source in many encodings, and has Python run the same source.
+
+The catalog has to hold just the messages that the running source asks for, with their notes.
+"""
+import itertools
+import os
+import subprocess
+import sys
+from pathlib import Path
+
+FIRST_LINES = [
+    [],
+    ["# coding: {encoding}"],
+    ["# -*- coding: {encoding} -*- {word}"],
+    ["#!/usr/bin/env python3", "# vim: fileencoding={encoding}"],
+    ["# {word}", "# coding={encoding}"],
+    ["#", "#", "# coding: cp437"],
+    ["# {word}", "encoding=cp437 = None"],
+]
+WORDS = {"utf-8": "é語", "utf-8-sig": "é語", "latin-1": "é", "koi8-r": "ж", "shift_jis": "表"}
+LINE_ENDS = ["\n", "\r\n", "\r"]
+
+
+def sources():
+    """Yields each file's bytes, and the note on its one message."""
+    choices = itertools.product(FIRST_LINES, WORDS.items(), LINE_ENDS, [False, True])
+    for number, (first_lines, (encoding, word), line_end, has_note) in enumerate(choices):
+        notes = [f"Translators: {word}"] if has_note else []
+        lines = [line.format(encoding=encoding, word=word) for line in first_lines]
+        lines += [f"# {note}" for note in notes] + [f"_('{word} {number}')"]
+        yield "".join(line + line_end for line in lines).encode(encoding), notes
+
+
+def calls_made_by(source):
+    calls = []
+    exec(compile(source, "", "exec"), {"_": lambda text: calls.append((text, sys._getframe(1).f_lineno))})
+    return calls
+
+
+def update(folder):
+    Path("fr.po").write_text("")
+    return subprocess.run([os.environ["PROGRAM"], folder, "fr.po"], capture_output=True, text=True)
+
+
+Path("app").mkdir()
+Path("bad").mkdir()
+expected = []
+for number, (source, notes) in enumerate(sources()):
+    try:
+        [(message, line)] = calls_made_by(source)
+    except SyntaxError:
+        Path("bad/a.py").write_bytes(source)
+        assert update("bad").returncode == 1, source
+        continue
+    name = f"{number:04}.py"
+    Path("app", name).write_bytes(source)
+    expected.append([f"#. {note}" for note in notes] + [f"#: {name}:{line}", f'msgid "{message}"', 'msgstr ""'])
+
+assert len(expected) > 100
+result = update("app")
+assert (result.returncode, result.stderr) == (0, ""), result.stderr
+found = [entry.splitlines() for entry in Path("fr.po").read_text(encoding="utf-8").split("\n\n")[1:]]
+for entry, wanted in itertools.zip_longest(found, expected):
+    assert entry == wanted, (entry, wanted)
