@@ -1,6 +1,5 @@
 """The Python side of python_source.stet."""
 import ast
-import importlib.util
 import io
 import re
 import tokenize
@@ -16,17 +15,24 @@ LAYOUT_TOKENS = {tokenize.NL, tokenize.INDENT, tokenize.DEDENT, tokenize.ENDMARK
 
 
 def scan(source, functions, note_tag):
+    source = source.replace(b"\r\n", b"\n").replace(b"\r", b"\n")
     try:
-        text = importlib.util.decode_source(source)
-        tree = ast.parse(text)
-        notes = find_notes(text, note_tag.lower())
+        tree = ast.parse(source)  # Given bytes, it decodes them just as an import does.
+        notes = find_notes(decoded(source), note_tag.lower())
     except SyntaxError as error:
         raise InvalidSource(error.lineno or None, error.msg)
-    except (ValueError, LookupError, tokenize.TokenError) as error:  # The first two come from decoding.
+    except (ValueError, tokenize.TokenError) as error:  # The first comes from decoding.
         raise InvalidSource(None, str(error))
     except (RecursionError, MemoryError):
         raise InvalidSource(None, "it's nested too deeply for Python's parser")
     return Scan(find_calls(tree, set(functions)), notes)
+
+
+def decoded(source):
+    """Returns the text of a file that has parsed, whose comments may still have bytes of any kind."""
+    as_utf8 = source.decode(errors="replace").encode()  # detect_encoding refuses anything else.
+    encoding, _ = tokenize.detect_encoding(io.BytesIO(as_utf8).readline)
+    return source.decode(encoding, errors="replace")
 
 
 def find_calls(tree, functions):
@@ -77,7 +83,7 @@ def find_notes(text, tag):
     for token in tokenize.generate_tokens(io.StringIO(text).readline):
         line, column = token.start
         if token.type == tokenize.COMMENT:
-            words = SURROGATE.sub("\ufffd", token.string.lstrip("#").strip())
+            words = token.string.lstrip("#").strip()
             is_beside_code = line == last_code_line
             if words.lower().startswith(tag):
                 notes.append({"lines": [], "line": line, "code_line": line, "statement_end": line})

@@ -39,6 +39,11 @@ test "the lines that declare an encoding may use it" {
   expect arguments_in(concat(["# coding: latin-1, by Zo", [0xe9], "\n_('", [0xe9], "')"])) == ["é"]
 }
 
+test "a comment may have bytes that aren't UTF-8, as it may in a module that's imported" {
+  scan = PythonSource.scan(concat(["_('a')  # Note: Zo", [0xe9]]), ["_"], "Note:")
+  expect scan.calls.size == 1 and scan.notes.map(note => note.lines) == [["Note: Zo\u{fffd}"]]
+}
+
 test "what Python can't parse is refused" {
   expect calls_in("x = 1\nprint 'a'") fails InvalidSource { line: 2, .. }
   expect calls_in(concat(["\n\n\n_('", [0xe9], "')"])) fails InvalidSource { .. }
