@@ -103,6 +103,11 @@ test "a message gets each of its notes once" {
   expect notes_in(source) == ["a|Translators: 1|Translators: 2"]
 }
 
+test "a note doesn't get a file refused for a backslash that Python allows" {
+  expect notes_in("if x:\n    y = 1\n  \\\n\n    _('a')  # Translators: one")
+    == ["a|Translators: one"]
+}
+
 test "a note that's near no message gets a warning" {
   source = "# Translators: one\ndef f():\n  _('a')\n# Translators: two"
   expect notes_in(source) == ["a"]
