@@ -1,5 +1,5 @@
 #!/usr/bin/env python3
-"""Runs the built program on source in many encodings, and has Python run the same source.
+"""Runs the built program on source in many encodings and layouts, and has Python run the same source.
 
 The catalog has to hold just the messages that the running source asks for, with their notes.
 """
@@ -21,15 +21,27 @@ FIRST_LINES = [
 WORDS = {"utf-8": "é語", "utf-8-sig": "é語", "latin-1": "é", "koi8-r": "ж", "shift_jis": "表"}
 LINE_ENDS = ["\n", "\r\n", "\r"]
 
+INDENTS = ["", "  ", "    ", "\t", "\f", "\f    ", "    \f"]
+FILLERS = ["", "# remark", "\\", "\\\n", "x = 1", "x = (\n1)", "x = \\\n1", "x = '''\n # Translators: no\n'''"]
 
-def sources():
-    """Yields each file's bytes, and the note on its one message."""
+
+def encoded_sources():
+    """Yields each file's bytes, and the notes on its one message."""
     choices = itertools.product(FIRST_LINES, WORDS.items(), LINE_ENDS, [False, True])
     for number, (first_lines, (encoding, word), line_end, has_note) in enumerate(choices):
         notes = [f"Translators: {word}"] if has_note else []
         lines = [line.format(encoding=encoding, word=word) for line in first_lines]
         lines += [f"# {note}" for note in notes] + [f"_('{word} {number}')"]
         yield "".join(line + line_end for line in lines).encode(encoding), notes
+
+
+def laid_out_sources():
+    """The same, for files that have an oddly indented line before their message."""
+    notes = ["Translators: one", "two"]
+    for number, (indent, filler, last) in enumerate(itertools.product(INDENTS, FILLERS, INDENTS)):
+        lines = ["if True:", "    x = 0", indent + filler, last + "x = 2"]
+        lines += [f"{last}# {note}" for note in notes] + [f"{last}_('{number}')"]
+        yield "\n".join(lines).encode(), notes
 
 
 def calls_made_by(source):
@@ -46,7 +58,7 @@ def update(folder):
 Path("app").mkdir()
 Path("bad").mkdir()
 expected = []
-for number, (source, notes) in enumerate(sources()):
+for number, (source, notes) in enumerate([*encoded_sources(), *laid_out_sources()]):
     try:
         [(message, line)] = calls_made_by(source)
     except SyntaxError:
