@@ -11,7 +11,7 @@ from stet import Call, InvalidSource, Note, Scan
 warnings.simplefilter("ignore")
 
 SURROGATE = re.compile("[\ud800-\udfff]")
-LAYOUT_TOKENS = {tokenize.NL, tokenize.INDENT, tokenize.DEDENT, tokenize.ENDMARKER}
+LAYOUT_TOKENS = {tokenize.NL, tokenize.ENDMARKER}
 
 
 def scan(source, functions, note_tag):
@@ -80,15 +80,20 @@ def find_notes(text, tag):
     above_code, in_statement = [], []  # The notes whose code_line or statement_end is yet to come.
     last_code_line = 0
     continuation = None  # Where a comment has to start, to continue the last note.
-    for token in tokenize.generate_tokens(io.StringIO(text).readline):
-        line, column = token.start
+    lines = list(io.StringIO(text))
+
+    # The parser has checked the indentation, and tokenize refuses some that's valid.
+    unindented = (line.lstrip(" \t\f") for line in lines)
+    for token in tokenize.generate_tokens(unindented.__next__):
+        line = token.start[0]
         if token.type == tokenize.COMMENT:
+            column = lines[line - 1].rindex(token.string)
             words = token.string.lstrip("#").strip()
             is_beside_code = line == last_code_line
             if words.lower().startswith(tag):
                 notes.append({"lines": [], "line": line, "code_line": line, "statement_end": line})
                 (in_statement if is_beside_code else above_code).append(notes[-1])
-            elif is_beside_code or token.start != continuation:
+            elif is_beside_code or (line, column) != continuation:
                 continue
             notes[-1]["lines"].append(words)
             continuation = (line + 1, column)
