@@ -98,6 +98,25 @@ test "a note is for the nearest message of a long statement" {
   expect notes_in(source) == ["a|Translators: one", "b", "c|Translators: two"]
 }
 
+test "a note on a message inside another's call is just for that message" {
+  source = """
+    # Translators: a question
+    _("Delete %(name)s?",
+      # Translators: a file with no name
+      name=name or _("Untitled"))
+    """
+  expect notes_in(source)
+    == ["Delete %(name)s?|Translators: a question", "Untitled|Translators: a file with no name"]
+}
+
+test "a call at the end of a chain is on the line of its function's name" {
+  source = "(dialog\n  .titled(_('a'))  # Translators: one\n  .gettext('b'))"
+  expect extract(source).0.values() == [
+    Message { notes: ["Translators: one"], references: ["a.py:2"] },
+    Message { references: ["a.py:3"] },
+  ]
+}
+
 test "a message gets each of its notes once" {
   source = "_('a') # Translators: 1\n_('a') # Translators: 2\n_('a') # Translators: 1"
   expect notes_in(source) == ["a|Translators: 1|Translators: 2"]
