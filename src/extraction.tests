@@ -275,3 +275,42 @@ test "each function is found in each place" {
 
   check_calls(calls, "\n")
 }
+
+// Each $ stands for the lines that are nested there, and each M for a message of its own.
+table Surrounding | lines: Str {
+  other_call      | "f(\n$\n)"
+  count           | "ngettext(M, 'plural',\n$\n)"
+  named           | "_(M, name=(\n$\n))"
+  before_text     | "tr((\n$\n), M)"
+  receiver        | "(\n$\n)\n._(M)"
+  left_operand    | "(\n$\n) + _(M)"
+  right_operand   | "_(M\n) % (\n$\n)"
+}
+
+type NotePlace = nowhere | above | beside
+data Layer { surrounding: Surrounding, note: NotePlace }
+type Layers = List<Layer> where it.size <= 8
+
+test "each message gets just its own note, however the calls are nested" (layers: Layers) {
+  var source = "(\n$\n)", expected = Map<Text, List<Text>>()
+  for index, layer in layers {
+    note = "Translators: {index}"
+    lines = layer.surrounding.lines.lines().map(line => {
+      code = line.replace("M", "'{index}'")
+      match if line.has('M') { layer.note } else { NotePlace.nowhere } {
+        :nowhere => code
+        :above => "# {note}\n{code}"
+        :beside => "{code}  # {note}"
+      }
+    })
+
+    source = source.replace("$", lines.join("\n"))
+    if layer.surrounding.lines.has('M') {
+      expected["{index}"] = if layer.note is :nowhere { [] } else { [note] }
+    }
+  }
+
+  (messages, warnings) = extract(source.replace("$", "0"), [Keyword { function: "tr", id: 2 }])
+  expect warnings == []
+  expect Map.of_pairs(messages.map((key, message) => (key.id, message.notes))) == expected
+}
