@@ -19,7 +19,7 @@
 - A function is known by the last part of its name, so `self._(…)` counts. An import under another name needs `--keyword`.
 - A message, its plural and its context have to be positional string literals, or sums of them. Any other call is skipped with a warning, and so is an empty message with no context, or one with `\0` or `\4` in it.
 - A message that's used both with and without a plural has one entry, with the plural. Of two different plurals the first is used, with a warning.
-- A note begins with the tag, in any case, and goes on through the comments directly below it in the same column. It's for the calls on the line of code that it's beside or above, or else on that statement's next line that has any. A note that's for no call gets a warning.
+- A note begins with the tag, in any case, and goes on through the comments directly below it in the same column. It's for the calls on the line of code that it's beside or above, or else on that statement's next line that has any. A line's calls are those with their name or their text on it, or else those whose parentheses it's in. A note that's for no call gets a warning.
 - Symbolic links below the source folder are skipped with a warning.
 - A source folder with no .py files is refused, since it would retire everything.
 
@@ -35,7 +35,7 @@
 - The header gets no dates, and is only changed to declare UTF-8 where it said ASCII or nothing. That replaces or adds its Content-Type line. Without Plural-Forms, a language has two forms.
 - Entries follow the source, by file name and then line. Retired ones come last, without notes or references. One with no translation and no comment is dropped.
 - A message that loses its plural keeps its other forms in `# Unused plural form:` comments, until a translator deletes them. One that gains a plural gets blank forms.
-- References are relative to the source folder, with `%20` for a space. Flags such as `python-format` are kept, but never added. `fuzzy` counts with a space beside it as well as a comma.
+- References give the line of the function's name. They're relative to the source folder, with `%20` for a space. Flags such as `python-format` are kept, but never added. `fuzzy` counts with a space beside it as well as a comma.
 - A catalog with nothing to change isn't rewritten. Any other is written with LF line ends, and long lines aren't wrapped. A comment that ends with a backslash gets a space after it, or gettext would join it to the next line.
 - A catalog that's named twice, or through a symbolic link, is updated once. Hard links are updated one by one, which parts them.
 - Each catalog is saved by itself. If one can't be, or someone changed it during the run, the others are still saved, and running again finishes the work.

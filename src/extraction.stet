@@ -64,11 +64,19 @@ fn Extraction.add_scan(edit self, name: Str, scan: Scan) -> List<Warning> {
   warnings.sorted_by(warning => warning.line)
 }
 
-// Returns the indexes of the calls that have a part on each line.
+// Returns the indexes of the calls on each line: those that have their name or their text there, or
+// else those whose parentheses it's in.
 fn calls_by_line(calls: [Call]) -> Map<Int, List<Int>> {
   var by_line = Map<Int, List<Int>>()
   for index, call in calls {
-    for line in call.line..=call.end_line { by_line.get_or_insert(line, []).push(index) }
+    for line in call.own_lines { by_line.get_or_insert(line, []).push(index) }
+  }
+
+  owned = Set.of(by_line.keys())
+  for index, call in calls {
+    for line in call.line..=call.end_line {
+      if not owned.has(line) { by_line.get_or_insert(line, []).push(index) }
+    }
   }
 
   by_line

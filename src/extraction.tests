@@ -109,6 +109,10 @@ test "a note on a message inside another's call is just for that message" {
     == ["Delete %(name)s?|Translators: a question", "Untitled|Translators: a file with no name"]
 }
 
+test "a note beside a closing parenthesis is for that call" {
+  expect notes_in("[_(\n  'a'\n),  # Translators: one\n_('b')]") == ["a|Translators: one", "b"]
+}
+
 test "a call at the end of a chain is on the line of its function's name" {
   source = "(dialog\n  .titled(_('a'))  # Translators: one\n  .gettext('b'))"
   expect extract(source).0.values() == [

@@ -37,8 +37,11 @@ def decoded(source):
 
 def find_calls(tree, functions):
     nodes = [node for node in ast.walk(tree) if isinstance(node, ast.Call) and function_name(node) in functions]
-    nodes.sort(key=lambda node: (node.lineno, node.col_offset))
-    return [Call(function_name(node), node.lineno, node.end_lineno, arguments(node)) for node in nodes]
+    nodes.sort(key=lambda node: (node.func.end_lineno, node.func.end_col_offset))
+    return [
+        Call(function_name(node), node.func.end_lineno, node.end_lineno, own_lines(node), arguments(node))
+        for node in nodes
+    ]
 
 
 def function_name(call):
@@ -46,6 +49,14 @@ def function_name(call):
         case ast.Name(id=name) | ast.Attribute(attr=name):
             return name
     return None
+
+
+def own_lines(call):
+    lines = {call.func.end_lineno}
+    for argument in call.args:
+        if literal_text(argument) is not None:
+            lines.update(range(argument.lineno, argument.end_lineno + 1))
+    return sorted(lines)
 
 
 def arguments(call):

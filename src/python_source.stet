@@ -3,8 +3,9 @@
 
 pub data Call {
   function: Text,  // the last part of its name, so gettext.ngettext is ngettext
-  line: Int,
+  line: Int,       // where that name is
   end_line: Int,
+  own_lines: List<Int>,    // those with its name, or an argument that's literal text
   arguments: List<Text?>,  // the positional ones, with none for any that isn't literal text
 }
 

@@ -14,7 +14,8 @@ test "calls are found wherever they are, in the order of the source" {
 
 test "a call has its first and last lines, however lines end" {
   source = ["", "_(", "  'a'", ")"].join(each("\n", "\r\n", "\r"))
-  expect calls_in(source) == [Call { function: "_", line: 2, end_line: 4, arguments: ["a"] }]
+  expect calls_in(source)
+    == [Call { function: "_", line: 2, end_line: 4, own_lines: [2, 3], arguments: ["a"] }]
 }
 
 test "only literal text is taken" {
