@@ -61,6 +61,15 @@ test "a fuzzy flag counts without its comma, as it does for gettext" {
     == Translation { flags: ["c-format", "range: 1..5"], needs_review: true }
 }
 
+test "flags may follow #! as well, as they may for gettext" {
+  expect read("#, c-format\n#! fuzzy\nmsgid \"a\"\nmsgstr \"\"").entries.values()[0].translation
+    == Translation { flags: ["c-format"], needs_review: true }
+}
+
+test "a flag that gettext would join to the next line is refused" {
+  expect read("#, fuzzy\\\n\nmsgid \"a\"\nmsgstr \"b\"") fails Malformed { line: 1, .. }
+}
+
 expect read("") == Catalog {}
 
 // In each file, ' stands for a quote and ; for a line break.
