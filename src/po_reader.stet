@@ -9,6 +9,7 @@ import ./quoting { unquote }
 pub table Problem | message: Str {
   not_utf8        | "this isn't UTF-8 (msgconv -t UTF-8 converts a catalog)"
   lone_cr         | "a comment has a CR in it, but a line has to end with LF or CR LF"
+  joined_flag     | "a flag can't have a backslash, which gettext may join to the next line"
   bad_string      | "expected a string in quotes, with C's escapes"
   stray_string    | "this string has no keyword before it"
   bad_entry       | "an entry is [msgctxt] msgid msgstr, or [msgctxt] msgid msgid_plural msgstr[0] msgstr[1] ..."
@@ -95,11 +96,14 @@ fn lines_of(file: [u8]) -> List<Line> {
 
     // An editor shows what follows a CR as more lines, which could be whole entries.
     if line.text.starts_with("#") and line.text.has('\r') { refuse(line.number, :lone_cr) }
+    if flags_in(line.text) is some(flags) and flags.has('\\') { refuse(line.number, :joined_flag) }
     lines.push(line)
   }
 
   lines
 }
+
+fn flags_in(line: Str) -> Str? { line.strip_prefix("#,") else line.strip_prefix("#!") }
 
 // Blank lines mean nothing in PO. An entry ends where its msgstr fields do.
 fn blocks_of(take lines: List<Line>) -> List<Block> {
@@ -202,9 +206,10 @@ fn add_comment(edit entry: Entry, line: Line) {
     entry.message.notes.push(note.trim_prefix(" "))
   } else if comment.strip_prefix("#:") is some(references) {
     for reference in references.words() { entry.message.references.push(reference) }
-  } else if comment.strip_prefix("#,") is some(flags) {
-    // Gettext also takes a space to end a flag, but one like "range: 1..5" has to stay whole.
-    for flag in flags.split(',') {
+  } else if flags_in(comment) is some(flags) {
+    // Gettext also takes a space or a vertical tab to end a flag, but one like "range: 1..5" has to
+    // stay whole.
+    for flag in flags.replace("\u{b}", " ").split(',') {
       if flag.words().has("fuzzy") { entry.translation.needs_review = true }
       name = flag.words().filter(word => word != "fuzzy").join(" ")
       if not name.is_empty() { entry.translation.flags.push(name) }

@@ -56,7 +56,11 @@ test "other tools' layouts mean the same" {
 }
 
 test "a fuzzy flag counts without its comma, as it does for gettext" {
-  flags = each("fuzzy c-format, range: 1..5", "c-format fuzzy,range: 1..5")
+  flags = each(
+    "fuzzy c-format, range: 1..5",
+    "c-format fuzzy,range: 1..5",
+    "c-format,\u{b}fuzzy,range: 1..5",
+  )
   expect read("#, {flags}\nmsgid \"a\"\nmsgstr \"\"").entries.values()[0].translation
     == Translation { flags: ["c-format", "range: 1..5"], needs_review: true }
 }
@@ -67,7 +71,10 @@ test "flags may follow #! as well, as they may for gettext" {
 }
 
 test "a flag that gettext would join to the next line is refused" {
-  expect read("#, fuzzy\\\n\nmsgid \"a\"\nmsgstr \"b\"") fails Malformed { line: 1, .. }
+  expect read("#, fuzzy\\\n\nmsgid \"a\"\nmsgstr \"b\"") fails Malformed {
+    line: 1,
+    problem: :joined_flag,
+  }
 }
 
 expect read("") == Catalog {}

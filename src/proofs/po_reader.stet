@@ -43,11 +43,13 @@ spec fn has_strings(block: Block, key: MessageKey, entry: Entry) -> Bool {
     == strings_on(block.code)
 }
 
+spec fn is_flags(comment: Str) -> Bool { comment.starts_with("#,") or comment.starts_with("#!") }
+
 // Any comment is a translator's, unless it's a note, a reference, flags or a previous wording.
 spec fn is_translators(comment: Str) -> Bool {
   not (comment.starts_with("#.")
     or comment.starts_with("#:")
-    or comment.starts_with("#,")
+    or is_flags(comment)
     or comment.starts_with("#|"))
 }
 
@@ -60,8 +62,9 @@ spec fn comment_on(line: Line) -> [[u8]] {
 }
 
 spec fn is_fuzzy(comment: Str) -> Bool {
-  comment.starts_with("#,")
-    and any flag in comment.bytes[2..].parts(',') { flag.word_list().has("fuzzy") }
+  is_flags(comment) and any flag in comment.bytes[2..].replace("\u{b}", " ").parts(',') {
+    flag.word_list().has("fuzzy")
+  }
 }
 
 // The translation has each translator's comment, in order, and is marked for review if the file
