@@ -32,3 +32,8 @@ test "a line that quotes the Content-Type is left alone" {
 }
 
 expect declaring_utf8(header("Content-Type: text/plain; charset=KOI8-R\n")) fails :other_charset
+
+test "a header that gettext or Python would still take for ASCII is refused" {
+  text = each("X-Was: charset=ASCII\n", "{utf8}Content-Type: text/plain; charset=ASCII\n")
+  expect declaring_utf8(header(text + "Content-Type: text/plain\n")) fails _
+}
