@@ -6,6 +6,7 @@ import ./rules
 
 pub table Problem  | message: Str {
   other_charset    | "the header's charset isn't UTF-8 (msgconv -t UTF-8 converts a catalog)"
+  second_charset   | "the header gives its charset twice, and one isn't UTF-8"
   bad_plural_count | "the header's Plural-Forms needs an nplurals from 1 to 255"
 }
 
@@ -29,8 +30,19 @@ pub fn declaring_utf8(existing: Entry?) -> Entry {
   claim if existing is some(was) and says_utf8(was) { succeeds and result == was }
 
   var header = existing else Entry { message: Message {}, translation: Translation {} }
-  header.translation.forms[0] = text_declaring_utf8(header.translation.forms[0])
+  text = text_declaring_utf8(header.translation.forms[0])
+  if has_second_charset(text) { fail Problem.second_charset }
+  header.translation.forms[0] = text
   header
+}
+
+// Gettext heeds the first charset on any line, and Python the last Content-Type.
+fn has_second_charset(text: Str) -> Bool {
+  lines = text.split('\n').list()
+  for_gettext = lines.first_where(line => line.contains("charset="))
+  for_python = lines.last_where(line => is_field(line, "content-type:"))
+  (for_gettext is some(first) and charset_of(first) is not :utf8)
+    or (for_python is some(last) and charset_of(last) is not :utf8)
 }
 
 fn text_declaring_utf8(text: Str) -> Text {
@@ -78,9 +90,11 @@ fn parameter(field: Str, name: Str) -> Str? {
   part.cut('=').1?.trim()
 }
 
-// The header's first Content-Type line declares UTF-8.
+// The header's first Content-Type line declares UTF-8, and no other line overrules it.
 pub spec fn says_utf8(header: Entry) -> Bool {
-  header.translation.forms.first() is some(text) and has_utf8_line(text)
+  header.translation.forms.first() is some(text)
+    and has_utf8_line(text)
+    and not has_second_charset(text)
 }
 
 spec fn has_utf8_line(text: Str) -> Bool {

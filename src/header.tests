@@ -27,13 +27,16 @@ test "a header that says ASCII or nothing is changed to say UTF-8" {
 }
 
 test "a line that quotes the Content-Type is left alone" {
-  other = "X-Was: Content-Type: text/plain; charset=KOI8-R\n"
-  expect declaring_utf8(header("{other}Content-Type: text/plain\n")) == header(other + utf8)
+  above = "X-Was: Content-Type: text/plain; format=flowed\n"
+  below = "X-Was: Content-Type: text/plain; charset=KOI8-R\n"
+  expect declaring_utf8(header("{above}Content-Type: text/plain\n{below}"))
+    == header(above + utf8 + below)
+  expect declaring_utf8(header("{below}Content-Type: text/plain\n")) fails :second_charset
 }
 
 expect declaring_utf8(header("Content-Type: text/plain; charset=KOI8-R\n")) fails :other_charset
 
 test "a header that gettext or Python would still take for ASCII is refused" {
   text = each("X-Was: charset=ASCII\n", "{utf8}Content-Type: text/plain; charset=ASCII\n")
-  expect declaring_utf8(header(text + "Content-Type: text/plain\n")) fails _
+  expect declaring_utf8(header(text + "Content-Type: text/plain\n")) fails :second_charset
 }
