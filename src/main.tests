@@ -153,6 +153,15 @@ test "a wrong command line is refused" with scenarios {
   })
 }
 
+test "two different keywords for one function are refused, since only one could be used"
+    with scenarios {
+  with_project(() => {
+    write_file("app/x.py", "tr('file', 'files', n)")
+    expect run_command("app fr.po -k tr:1,2 -k tr").exit_code == 2 and read_file("fr.po") == french
+    expect run_command("app fr.po -k tr:1 -k tr").exit_code == 0
+  })
+}
+
 test "a dry run lists the same changes, and saves nothing" with scenarios {
   with_project(() => {
     dry_run = run_command("--dry-run app fr.po")
