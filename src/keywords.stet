@@ -62,6 +62,9 @@ const standard: List<Text> = [
 
 // Returns the standard keywords and the team's own, by function. The team's take precedence.
 pub fn with_standard(own: [Keyword]) -> Map<Text, Keyword> {
+  // Every keyword that the team gives is used.
+  claim every keyword in own { result.get(keyword.function) == keyword }
+
   keywords = standard.map(text => Keyword.read(text) else panic("a standard keyword is misspelled"))
   Map.of(keywords + own, keyword => (keyword.function, keyword))
 }
