@@ -17,6 +17,7 @@
 **Source**
 - The source is parsed by the Python that the program was built with, so newer syntax is refused. It's never run.
 - A function is known by the last part of its name, so `self._(…)` counts. An import under another name needs `--keyword`.
+- A function has one set of positions. `--keyword` replaces a known function's, and two that differ for one function are refused.
 - A message, its plural and its context have to be positional string literals, or sums of them. Any other call is skipped with a warning, and so is an empty message with no context, or one with `\0` or `\4` in it.
 - A message that's used both with and without a plural has one entry, with the plural. Of two different plurals the first is used, with a warning.
 - A note begins with the tag, in any case, and goes on through the comments directly below it in the same column. It's for the calls on the line of code that it's beside or above, or else on that statement's next line that has any. A line's calls are those with their name or their text on it, or else those whose parentheses it's in. A note that's for no call gets a warning.

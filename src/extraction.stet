@@ -1,7 +1,7 @@
 // Gathers the messages of Python source files.
 import printf
 import ./catalog { Message, MessageKey, Messages, Wording, header_key }
-import ./keywords { Keyword, Position }
+import ./keywords { Keyword, OwnKeywords, Position }
 import ./python_source { Call, Note, PythonSource, Scan }
 
 pub table Problem    | message: Str {
@@ -21,7 +21,7 @@ pub type Extraction {
   pub readonly messages: Messages = Map(),  // in the order of their first use
 }
 
-pub fn Extraction.new(own_keywords: [Keyword], note_tag: Str) -> Extraction {
+pub fn Extraction.new(own_keywords: OwnKeywords, note_tag: Str) -> Extraction {
   Extraction { keywords: keywords.with_standard(own_keywords), note_tag }
 }
 

@@ -1,10 +1,10 @@
-fn extract(source: Str, own_keywords: [Keyword] = []) -> (Messages, List<Warning>) {
+fn extract(source: Str, own_keywords: OwnKeywords = []) -> (Messages, List<Warning>) {
   var extraction = Extraction.new(own_keywords, "Translators:")
   warnings = extraction.add_file("a.py", source)
   (extraction.messages, warnings)
 }
 
-fn wordings_in(source: Str, own_keywords: [Keyword] = []) -> List<Wording> {
+fn wordings_in(source: Str, own_keywords: OwnKeywords = []) -> List<Wording> {
   extract(source, own_keywords).0.map((key, message) => Wording { key, plural: message.plural })
 }
 

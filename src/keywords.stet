@@ -52,6 +52,13 @@ fn is_name_byte(byte: u8) -> Bool {
   byte.is_letter() or byte.is_digit() or byte == '_' or byte >= 128
 }
 
+// The team's keywords.
+pub type OwnKeywords = List<Keyword> where all_agree(it), "gives one function two sets of positions"
+
+fn all_agree(keywords: [Keyword]) -> Bool {
+  keywords.all(one => keywords.all(other => one.function != other.function or one == other))
+}
+
 // Those of gettext, and Django's and Flask-Babel's lazy forms.
 const standard: List<Text> = [
   "_", "N_", "gettext", "gettext_noop", "gettext_lazy", "lazy_gettext",
@@ -61,10 +68,20 @@ const standard: List<Text> = [
 ]
 
 // Returns the standard keywords and the team's own, by function. The team's take precedence.
-pub fn with_standard(own: [Keyword]) -> Map<Text, Keyword> {
+pub fn with_standard(own: OwnKeywords) -> Map<Text, Keyword> {
   // Every keyword that the team gives is used.
   claim every keyword in own { result.get(keyword.function) == keyword }
 
-  keywords = standard.map(text => Keyword.read(text) else panic("a standard keyword is misspelled"))
-  Map.of(keywords + own, keyword => (keyword.function, keyword))
+  var by_function = Map.of(standard, text => {
+    keyword = Keyword.read(text) else panic("a standard keyword is misspelled")
+    (keyword.function, keyword)
+  })
+
+  for at, keyword in own {
+    invariant every done in own[..at] { by_function.get(done.function) == done }
+
+    by_function[keyword.function] = keyword
+  }
+
+  by_function
 }

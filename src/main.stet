@@ -8,7 +8,7 @@ import system
 import ./catalog { Messages }
 import ./extraction { Extraction }
 import ./header
-import ./keywords { Keyword }
+import ./keywords { OwnKeywords }
 import ./po_reader
 import ./python_source { InvalidSource }
 import ./source_tree
@@ -22,7 +22,7 @@ claim never uses save except [run]
 data Options {
   source: cli.File,                 // the folder to search for .py files
   catalogs: CatalogFiles,           // the .po files to update
-  keywords: List<Keyword>,          // another translation function, as in tr or tr:1c,2,3
+  keywords: OwnKeywords,            // another translation function, as in tr or tr:1c,2,3
   note_tag: Text = "Translators:",  // what a comment for translators begins with
   exclusions: List<Text>,           // source to leave out, as in a .gitignore file
   dry_run: Bool,                    // list the changes without saving them
