@@ -37,6 +37,11 @@ fn Extraction.add_scan(edit self, name: Str, scan: Scan) -> List<Warning> {
       or (not is_usable(call, @keywords) and is_warned_of(call, result))
   }
 
+  // A translation is for the plural that the source has, and a call with another gets a warning.
+  claim every call in scan.calls {
+    has_its_plural(call, @keywords, @messages) or is_warned_of(call, result)
+  }
+
   claim keeps_messages(old @messages, @messages)
 
   // A catalog's references are separated by spaces.
@@ -93,6 +98,7 @@ fn calls_for(note: Note, by_line: Map<Int, List<Int>>) -> List<Int> {
 
 fn Extraction.add_call(edit self, call: Call, reference: Str, notes: [Note]) {
   claim is_gathered(call, @keywords, @messages) or (fails and not is_usable(call, @keywords))
+  claim if succeeds { has_its_plural(call, @keywords, @messages) }
   claim keeps_messages(old @messages, @messages)
   claim identical(@keywords, old @keywords)
 
@@ -140,14 +146,25 @@ spec fn is_usable(call: Call, keywords: Map<Text, Keyword>) -> Bool {
     and (keyword.context is not none or argument(call, keyword.id) != "")
 }
 
+spec fn message_for(call: Call, keyword: Keyword, messages: Messages) -> Message? {
+  id = argument(call, keyword.id) else return none
+  context = if keyword.context is some(position) { argument(call, position) } else { none }
+  messages.get(MessageKey { context, id })
+}
+
 // The call's text is a message, under the call's context, and has a plural if the call does.
 spec fn is_gathered(call: Call, keywords: Map<Text, Keyword>, messages: Messages) -> Bool {
   keyword = keywords.get(call.function) else return false
-  id = argument(call, keyword.id) else return false
-  context = if keyword.context is some(position) { argument(call, position) } else { none }
   is_usable(call, keywords)
-    and messages.get(MessageKey { context, id }) is some(message)
+    and message_for(call, keyword, messages) is some(message)
     and (keyword.plural is none or message.plural is not none)
+}
+
+spec fn has_its_plural(call: Call, keywords: Map<Text, Keyword>, messages: Messages) -> Bool {
+  keyword = keywords.get(call.function) else return false
+  position = keyword.plural else return true
+  argument(call, position) is some(plural)
+    and message_for(call, keyword, messages)?.plural == plural
 }
 
 spec fn is_warned_of(call: Call, warnings: [Warning]) -> Bool {
