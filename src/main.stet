@@ -181,6 +181,8 @@ fn run(options: Options) -> u8 {
 }
 
 fn main() -> u8 {
+  claim every run(_) returned exit_code { result == exit_code }
+
   options = cli.read<Options>("msgupdate") catch e { return cli.report(e) }
   run(options)
 }
