@@ -2,8 +2,12 @@
 
 ## Open questions about the spec
 - **What format are the catalogs in?** The spec doesn't say. They're taken to be gettext's PO files, which Python's own translation functions use.
-- **Which are "the team's translation functions"?** Gettext's are known, and the command line can add others.
+- **Which are "the team's translation functions"?** Those in README.md are known, and the command line can add others. Gettext's `dgettext`, `dngettext`, `dpgettext` and `dnpgettext` aren't, since they may look in another domain's catalog. So their messages are left out or retired with no warning, where xgettext would take those of the first two from any domain.
 - **How light is "lightly reworded"?** Two wordings are paired if at least 70% of their characters match, in order.
+- **Is a .py file behind a symbolic link part of the source?** It's skipped with a warning, so its messages are retired. The alternatives are to follow the link, or to stop the run.
+- **Should a message that gets its plural back get its old forms back?** They stay in their comments, for a translator to copy. The comments don't record which form each was.
+- **Should entries be resized when a header's Plural-Forms changes?** Only entries that are new or reworded get the new number of forms. The rest keep theirs, even if they're blank.
+- **May a translator save a catalog while a run is going on?** Their save is kept unless it comes in the instant before the catalog is replaced. Ruling that out would take a lock that their editor also uses.
 
 ## Rules that must always hold
 1. No translation is ever lost, even when its message is retired or stops having a plural.
@@ -20,8 +24,9 @@
 - A function has one set of positions. `--keyword` replaces a known function's, and two that differ for one function are refused.
 - A message, its plural and its context have to be positional string literals, or sums of them. Any other call is skipped with a warning, and so is an empty message with no context, or one with `\0` or `\4` in it.
 - A message that's used both with and without a plural has one entry, with the plural. Of two different plurals the first is used, with a warning.
-- A note begins with the tag, in any case, and goes on through the comments directly below it in the same column. It's for the calls on the line of code that it's beside or above, or else on that statement's next line that has any. A line's calls are those with their name or their text on it, or else those whose parentheses it's in. A note that's for no call gets a warning.
+- A note begins with the tag, after its `#` and in any case, and goes on through the comments directly below it in the same column. It's for the calls on the line of code that it's beside or above, or else on that statement's next line that has any. A line's calls are those with their name or their text on it, or else those whose parentheses it's in. A note that's for no call gets a warning.
 - Symbolic links below the source folder are skipped with a warning.
+- `--exclude` patterns are relative to the source folder, with no `./`.
 - A source folder with no .py files is refused, since it would retire everything.
 
 **Pairing**
@@ -33,6 +38,7 @@
 
 **Catalogs**
 - A catalog's name ends with .po, and it's in UTF-8. One with two entries for a message is refused, even if one is retired, as msgfmt refuses it. So is one with a CR inside a comment, which could hide entries, or a backslash in a flag, which could hide `fuzzy`.
+- Each keyword and each comment needs a line of its own, and a string can't go on to the next line by a backslash, though gettext allows those. A `\0` in a catalog's string is kept, though gettext ends the string there.
 - The header gets no dates, and is only changed to declare UTF-8 where it said ASCII or nothing. That replaces or adds its Content-Type line. A header is refused if another line would overrule that one, for gettext or for Python. Without Plural-Forms, a language has two forms.
 - Entries follow the source, by file name and then line. Retired ones come last, without notes or references. One with no translation and no comment is dropped.
 - A message that loses its plural keeps its other forms in `# Unused plural form:` comments, until a translator deletes them. One that gains a plural gets blank forms.
