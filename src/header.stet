@@ -12,10 +12,10 @@ pub table Problem  | message: Str {
 
 const declaration = "Content-Type: text/plain; charset=UTF-8"
 
-// Gettext assumes English's two forms if the header doesn't say.
-pub fn plural_count(header: Entry) -> PluralCount {
+// Returns none if the header has no Plural-Forms.
+pub fn plural_count(header: Entry) -> PluralCount? {
   lines = header.translation.forms[0].split('\n')
-  field = lines.first_where(line => is_field(line, "plural-forms:")) else return 2
+  field = try lines.first_where(line => is_field(line, "plural-forms:"))
   count = parameter(field, "nplurals")?.parse_digits(10) else fail Problem.bad_plural_count
   PluralCount.of(count) else fail Problem.bad_plural_count
 }

@@ -5,7 +5,7 @@ fn header(text: Str) -> Entry {
 const utf8 = "Content-Type: text/plain; charset=UTF-8\n"
 
 expect plural_count(header("Language: pl\nplural-forms: nplurals = 3 ; plural=n==1?0:1;\n")) == 3
-expect plural_count(header("Language: de\n")) == 2
+expect plural_count(header("Language: de\n")) is none
 
 test "a count of plural forms that can't be right is refused" {
   count =

@@ -5,8 +5,12 @@ import ./catalog {
 import ./pairing { Predecessors }
 import ./rules
 
+// Gettext assumes English's two forms if the header doesn't say.
+const assumed_plural_count = 2
+
 // Returns the source's messages in their order, and then the retired entries in theirs.
-pub fn merge(before: Entries, messages: Messages, plural_count: PluralCount) -> Entries {
+// `plural_count` is the header's, if it gives one.
+pub fn merge(before: Entries, messages: Messages, plural_count: PluralCount?) -> Entries {
   claim rules.loses_nothing(before, result)
   claim rules.marks_all_doubts(before, result)
   claim rules.leaves_the_rest(before, messages, result)
@@ -108,7 +112,7 @@ fn translation_for(
   wording: Wording,
   before: Entries,
   origin: MessageKey?,
-  plural_count: PluralCount,
+  plural_count: PluralCount?,
 ) -> Translation {
   claim if origin == wording.key or not before.has(wording.key) {
     is_fair_translation(wording.key, before.get(wording.key), wording.plural, result)
@@ -116,9 +120,8 @@ fn translation_for(
 
   claim if origin != wording.key { rules.starts_from(before, origin, result, wording.plural) }
 
-  has_plural = wording.plural is not none
-  key = origin
-    else return Translation { forms: List.filled(if has_plural { plural_count } else { 1 }, "") }
+  form_count = if wording.plural is none { 1 } else { plural_count else assumed_plural_count }
+  key = origin else return Translation { forms: List.filled(form_count, "") }
 
   entry = before[key]
   if wording == (Wording { key, plural: entry.message.plural }) { return entry.translation }
@@ -135,14 +138,14 @@ fn carry_over(
   key: MessageKey,
   entry: Entry,
   plural: Text?,
-  plural_count: PluralCount,
+  plural_count: PluralCount?,
 ) -> Translation {
   claim rules.is_carried(key, entry, result, plural)
   claim result.needs_review or rules.is_blank(result)
 
   var carried = copy entry.translation
   if plural is not none {
-    carried.forms.grow_to(plural_count, "")
+    carried.forms.grow_to(plural_count else assumed_plural_count, "")
   } else if carried.forms.size > 1 {
     carried.unused_forms.append(carried.forms.split_off(1).filter(form => not form.is_empty()))
   }

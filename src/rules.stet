@@ -1,6 +1,8 @@
 // The rules of NOTES.md, as merge.stet's claims use them. They call none of the code that they
 // judge.
-import ./catalog { Catalog, Entries, Entry, Message, MessageKey, Messages, Translation, Wording }
+import ./catalog {
+  Catalog, Entries, Entry, Message, MessageKey, Messages, PluralCount, Translation, Wording,
+}
 
 pub spec fn is_blank(translation: Translation) -> Bool {
   every form in translation.forms { form == "" }
@@ -139,6 +141,22 @@ pub spec fn is_up_to_date(entries: Entries, messages: Messages) -> Bool {
   (every key, message in messages {
     entries.get(key) is some(entry) and entry.message == message and not entry.is_retired
   }) and (every key, entry in entries { messages.has(key) or is_properly_retired(entry) })
+}
+
+// Every plural entry in use has the header's number of forms, if it gives one. It may only have
+// more if the last has text, and then it's marked for review.
+pub spec fn fits_header(entries: Entries, count: PluralCount?) -> Bool {
+  every _, entry in entries {
+    entry.is_retired or fits(entry.translation, entry.message.plural, count)
+  }
+}
+
+pub spec fn fits(translation: Translation, plural: Text?, count: PluralCount?) -> Bool {
+  forms = translation.forms
+  if plural is not none and count is some(wanted) {
+    forms.size == wanted
+      or (forms.size > wanted and forms[forms.size - 1] != "" and translation.needs_review)
+  }
 }
 
 pub spec fn is_content_type(line: [u8]) -> Bool {

@@ -1,5 +1,5 @@
 // Works out what one catalog's file should become.
-import ./catalog { Catalog, MessageKey, Messages }
+import ./catalog { Catalog, MessageKey, Messages, PluralCount }
 import ./header
 import ./merge { merge }
 import ./po_reader
@@ -24,6 +24,12 @@ pub fn plan(file: [u8], messages: Messages) -> Update {
   }
 
   claim if succeeds and result.new_file is some(text) { may_replace(file, text) }
+
+  // Whether or not there's anything to write, the plural entries fit the header afterwards.
+  claim if succeeds {
+    saved = po_reader.read(result.new_file?.bytes else file)
+    rules.fits_header(saved.entries, plural_count_of(saved))
+  }
 
   // Together these say that a second run has nothing to write.
   claim if succeeds {
@@ -53,6 +59,14 @@ pub spec fn may_replace(old_file: [u8], new_file: [u8]) -> Bool {
 pub proof fn second_run_changes_nothing(file: [u8], messages: Messages) {
   claim if plan(file, messages) returns first and first.new_file is some(text) {
     if plan(text, messages) returns second { second.new_file is none }
+  }
+}
+
+spec fn plural_count_of(catalog: Catalog) -> PluralCount? {
+  if catalog.header is some(entry) and header.plural_count(entry) returns count {
+    count
+  } else {
+    none
   }
 }
 
