@@ -6,7 +6,6 @@
 - **How light is "lightly reworded"?** Two wordings are paired if at least 70% of their characters match, in order.
 - **Is a .py file behind a symbolic link part of the source?** It's skipped with a warning, so its messages are retired. The alternatives are to follow the link, or to stop the run.
 - **Should a message that gets its plural back get its old forms back?** They stay in their comments, for a translator to copy. The comments don't record which form each was.
-- **Should entries be resized when a header's Plural-Forms changes?** Only entries that are new or reworded get the new number of forms. The rest keep theirs, even if they're blank.
 - **May a translator save a catalog while a run is going on?** Their save is kept unless it comes in the instant before the catalog is replaced. Ruling that out would take a lock that their editor also uses.
 
 ## Rules that must always hold
@@ -16,6 +15,8 @@
 4. Every message in the source is in every catalog, and every other entry is retired.
 5. A mistake in the source or in a catalog stops the run before anything is written.
 6. A catalog is never left half written.
+7. Where the header gives Plural-Forms, every plural entry in use has that many forms after a run, or has more and is marked for review.
+8. Fitting an entry to the header never loses or moves a form that has text.
 
 ## Other rules
 **Source**
@@ -39,7 +40,10 @@
 **Catalogs**
 - A catalog's name ends with .po, and it's in UTF-8. One with two entries for a message is refused, even if one is retired, as msgfmt refuses it. So is one with a CR inside a comment, which could hide entries, or a backslash in a flag, which could hide `fuzzy`.
 - Each keyword and each comment needs a line of its own, and a string can't go on to the next line by a backslash, though gettext allows those. A `\0` in a catalog's string is kept, though gettext ends the string there.
-- The header gets no dates, and is only changed to declare UTF-8 where it said ASCII or nothing. That replaces or adds its Content-Type line. A header is refused if another line would overrule that one, for gettext or for Python. Without Plural-Forms, a language has two forms.
+- The header gets no dates, and is only changed to declare UTF-8 where it said ASCII or nothing. That replaces or adds its Content-Type line. A header is refused if another line would overrule that one, for gettext or for Python.
+- Where the header gives Plural-Forms, a plural entry in use with another number of forms is fitted to it, even if it's restored or carried. Blank forms are added at its end, or removed from there down to that number. Retired entries aren't fitted.
+- A fitted entry is marked for review if any form has text, so one with text beyond the header's number is marked on every run. Fitting adds no `#|`, and removes an old one if it's the only reason for the mark. A blank entry is neither marked nor listed for it.
+- Without Plural-Forms, nothing is fitted. A new plural entry gets two forms, and a carried one at least two.
 - Entries follow the source, by file name and then line. Retired ones come last, without notes or references. One with no translation and no comment is dropped.
 - A message that loses its plural keeps its other forms in `# Unused plural form:` comments, until a translator deletes them. One that gains a plural gets blank forms.
 - References give the line of the function's name. They're relative to the source folder, with `%20` for a space. Flags such as `python-format` are kept, but never added. As in gettext, flags may follow `#!` as well as `#,`, and `fuzzy` counts with a space beside it as well as a comma.

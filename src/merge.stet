@@ -13,36 +13,46 @@ const assumed_plural_count = 2
 pub fn merge(before: Entries, messages: Messages, plural_count: PluralCount?) -> Entries {
   claim rules.loses_nothing(before, result)
   claim rules.marks_all_doubts(before, result)
-  claim rules.leaves_the_rest(before, messages, result)
+  claim rules.leaves_the_rest(before, messages, result, plural_count)
   claim rules.retires_intact(before, result)
 
   // A carried translation is its predecessor's, and `#|` names the wording that it was made for.
-  claim rules.carries_changed_plurals(before, result)
-  claim rules.invents_nothing(before, messages, result)
+  claim rules.carries_changed_plurals(before, result, plural_count)
+  claim rules.invents_nothing(before, messages, result, plural_count)
   claim every key, now in result {
     if not before.has(key) {
       predecessor = Predecessors(before, messages).find(key)
-      rules.starts_from(before, predecessor, now.translation, now.message.plural)
+      rules.starts_from(before, predecessor, now.translation, now.message.plural, plural_count)
         and (if predecessor is some(origin) { rules.is_predecessor(before, messages, origin) })
     }
   }
 
   // Together these say that a second merge changes nothing.
   claim rules.is_up_to_date(result, messages)
-  claim if rules.is_up_to_date(before, messages) { result == before }
+  claim rules.fits_header(result, plural_count)
+  claim if rules.is_up_to_date(before, messages) and rules.fits_header(before, plural_count) {
+    result == before
+  }
 
   predecessors = Predecessors(before, messages)
   var merged = Entries()
   for key, message in messages {
     invariant every done, wanted in messages {
       _rest.has(done)
-        or (merged.get(done) is some(now) and is_merged(done, before.get(done), wanted, now))
+        or (merged.get(done) is some(now)
+          and is_merged(done, before.get(done), wanted, now, plural_count))
     }
 
     // Each new entry so far comes from its own predecessor.
     invariant every done, now in merged {
       if not before.has(done) {
-        rules.starts_from(before, predecessors.find(done), now.translation, now.message.plural)
+        rules.starts_from(
+          before,
+          predecessors.find(done),
+          now.translation,
+          now.message.plural,
+          plural_count,
+        )
       }
     }
 
@@ -60,7 +70,7 @@ pub fn merge(before: Entries, messages: Messages, plural_count: PluralCount?) ->
     }
 
     invariant every done, wanted in messages {
-      merged.get(done) is some(now) and is_merged(done, before.get(done), wanted, now)
+      merged.get(done) is some(now) and is_merged(done, before.get(done), wanted, now, plural_count)
     }
 
     invariant every done, was in before {
@@ -69,7 +79,13 @@ pub fn merge(before: Entries, messages: Messages, plural_count: PluralCount?) ->
 
     invariant every done, now in merged {
       if not before.has(done) {
-        rules.starts_from(before, predecessors.find(done), now.translation, now.message.plural)
+        rules.starts_from(
+          before,
+          predecessors.find(done),
+          now.translation,
+          now.message.plural,
+          plural_count,
+        )
       }
     }
 
@@ -80,10 +96,17 @@ pub fn merge(before: Entries, messages: Messages, plural_count: PluralCount?) ->
 }
 
 // What the rules ask of the entry for one of the source's messages.
-spec fn is_merged(key: MessageKey, before: Entry?, message: Message, now: Entry) -> Bool {
+spec fn is_merged(
+  key: MessageKey,
+  before: Entry?,
+  message: Message,
+  now: Entry,
+  count: PluralCount?,
+) -> Bool {
   now.message == message
     and not now.is_retired
-    and is_fair_translation(key, before, message.plural, now.translation)
+    and is_fair_translation(key, before, message.plural, now.translation, count)
+    and rules.fits(now.translation, message.plural, count)
 }
 
 spec fn is_fair_translation(
@@ -91,12 +114,14 @@ spec fn is_fair_translation(
   before: Entry?,
   plural: Text?,
   now: Translation,
+  count: PluralCount?,
 ) -> Bool {
   is_marked = now.needs_review or rules.is_blank(now)
   match before {
     none => is_marked
-    some(was) if was.message.plural == plural => now == was.translation
-    some(was) => is_marked and rules.is_carried(key, was, now, plural)
+    some(was) if was.message.plural == plural =>
+      rules.is_only_fitted(was.translation, now, plural, count)
+    some(was) => is_marked and rules.is_carried(key, was, now, plural, count)
   }
 }
 
@@ -115,17 +140,43 @@ fn translation_for(
   plural_count: PluralCount?,
 ) -> Translation {
   claim if origin == wording.key or not before.has(wording.key) {
-    is_fair_translation(wording.key, before.get(wording.key), wording.plural, result)
+    is_fair_translation(wording.key, before.get(wording.key), wording.plural, result, plural_count)
   }
 
-  claim if origin != wording.key { rules.starts_from(before, origin, result, wording.plural) }
+  claim if origin != wording.key {
+    rules.starts_from(before, origin, result, wording.plural, plural_count)
+  }
+
+  claim rules.fits(result, wording.plural, plural_count)
 
   form_count = if wording.plural is none { 1 } else { plural_count else assumed_plural_count }
   key = origin else return Translation { forms: List.filled(form_count, "") }
 
   entry = before[key]
-  if wording == (Wording { key, plural: entry.message.plural }) { return entry.translation }
-  carry_over(key, entry, wording.plural, plural_count)
+  translation = if wording == (Wording { key, plural: entry.message.plural }) {
+    entry.translation
+  } else {
+    carry_over(key, entry, wording.plural, plural_count)
+  }
+
+  if wording.plural is not none and plural_count is some(count) { return fit(translation, count) }
+  translation
+}
+
+// Returns a plural translation with the header's number of forms, or as near as its text allows.
+fn fit(translation: Translation, count: PluralCount) -> Translation {
+  if translation.forms.size == count { return translation }
+
+  var fitted = copy translation
+  fitted.forms.grow_to(count, "")
+  while fitted.forms.size > count and fitted.forms.last() == "" { _ = fitted.forms.pop() }
+
+  if translation.has_text() and not translation.needs_review {
+    fitted.needs_review = true
+    fitted.made_for = none  // It's from a finished review, and the wording isn't in doubt.
+  }
+
+  fitted
 }
 
 // The notes and references go, since they describe source that's no longer there.
@@ -140,7 +191,7 @@ fn carry_over(
   plural: Text?,
   plural_count: PluralCount?,
 ) -> Translation {
-  claim rules.is_carried(key, entry, result, plural)
+  claim rules.is_carried(key, entry, result, plural, plural_count)
   claim result.needs_review or rules.is_blank(result)
 
   var carried = copy entry.translation

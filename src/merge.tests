@@ -2,9 +2,9 @@ import ./catalog
 import ./po_reader
 import ./po_writer
 
-// Merges messages into a catalog of a language with three plural forms. In both catalogs, ' stands
-// for a quote. A message is written as context|id/plural, and only needs its id.
-fn merged(file: Str, wordings: [Str]) -> Text {
+// Merges messages into a catalog, by default one with three plural forms. In both catalogs, '
+// stands for a quote. A message is written as context|id/plural, and only needs its id.
+fn merged(file: Str, wordings: [Str], plural_count: PluralCount? = 3) -> Text {
   var messages = Messages()
   for wording in wordings {
     (key, plural) = wording.cut('/')
@@ -13,7 +13,7 @@ fn merged(file: Str, wordings: [Str]) -> Text {
     messages[MessageKey { context, id: second else first }] = Message { plural }
   }
 
-  entries = merge(po_reader.read(file.replace("'", "\"")).entries, messages, 3)
+  entries = merge(po_reader.read(file.replace("'", "\"")).entries, messages, plural_count)
   po_writer.write(catalog.Catalog { entries }).replace("\"", "'").trim()
 }
 
@@ -90,6 +90,29 @@ test "a message that loses its plural keeps the other forms in comments" {
     msgid 'file'
     msgstr 'plik'
     """
+}
+
+const two_blanks = "\nmsgstr[3] ''\nmsgstr[4] ''"
+
+test "a form with text keeps its place beyond the header's number, and so stays in doubt" {
+  kept = "{plural_file}{two_blanks}\nmsgstr[5] 'pliku'"
+  before = each("{kept}\nmsgstr[6] ''", kept, "#, fuzzy\n{kept}")
+  expect merged(before, ["file/files"]) == "#, fuzzy\n{kept}"
+}
+
+test "a carried translation is fitted to the header, and its predecessor isn't" {
+  before = plural_file + two_blanks
+  expect merged(before, ["File/files"])
+    == "#, fuzzy\n#| msgid 'file'\n#| msgid_plural 'files'\n"
+      + plural_file.replace("'file'", "'File'")
+      + "\n\n#~ "
+      + before.replace("\n", "\n#~ ")
+}
+
+test "without Plural-Forms, a new or carried plural has at least two forms, and loses none" {
+  (before, form_count) =
+    each(("", 2), ("msgid 'file'\nmsgstr 'plik'", 2), (plural_file + two_blanks, 5))
+  expect merged(before, ["file/Files"], none).count("msgstr[") == form_count
 }
 
 test "a blank translation has nothing to review" {

@@ -24,10 +24,16 @@ pub spec fn keeps_work(was: Translation, now: Translation, plural: Text?) -> Boo
 }
 
 // A form's position says which numbers it's shown for, so it stays there. Only a message with no
-// plural gives any up, and never its first.
+// plural gives up any that have text, and no message gives up its first.
 spec fn keeps_forms(was: Translation, now: Translation, plural: Text?) -> Bool {
   kept = min(was.forms.size, now.forms.size)
-  (kept == was.forms.size or (plural is none and kept == 1))
+  may_shrink = if plural is none {
+    kept == 1
+  } else {
+    kept >= 1 and every form in was.forms[kept..] { form == "" }
+  }
+
+  (kept == was.forms.size or may_shrink)
     and now.forms[..kept] == was.forms[..kept]
     and (every form in now.forms[kept..] { form == "" })
     and now.unused_forms == was.unused_forms + was.forms[kept..].filter(form => form != "")
@@ -54,12 +60,36 @@ pub spec fn marks_all_doubts(before: Entries, after: Entries) -> Bool {
   }
 }
 
-// A message whose wording is the same keeps its translation as it is, so no review is wasted.
-pub spec fn leaves_the_rest(before: Entries, messages: Messages, after: Entries) -> Bool {
+// A message whose wording is the same keeps its translation, apart from fitting it to the header.
+pub spec fn leaves_the_rest(
+  before: Entries,
+  messages: Messages,
+  after: Entries,
+  count: PluralCount?,
+) -> Bool {
   every key, message in messages {
     if before.get(key) is some(was) and was.message.plural == message.plural {
-      after.get(key)?.translation == was.translation
+      after.get(key) is some(now)
+        and is_only_fitted(was.translation, now.translation, message.plural, count)
     }
+  }
+}
+
+// A translation stays as it is, so that no review is wasted, unless it has the wrong number of
+// forms. Then any text needs review, and a new mark names no earlier wording.
+pub spec fn is_only_fitted(
+  was: Translation,
+  now: Translation,
+  plural: Text?,
+  count: PluralCount?,
+) -> Bool {
+  if plural is not none and count is some(wanted) and was.forms.size != wanted {
+    is_newly_marked = not was.needs_review and not is_blank(was)
+    keeps_work(was, now, plural)
+      and now.needs_review == (was.needs_review or is_newly_marked)
+      and if is_newly_marked { now.made_for is none } else { now.made_for == was.made_for }
+  } else {
+    now == was
   }
 }
 
@@ -69,10 +99,18 @@ pub spec fn is_predecessor(before: Entries, messages: Messages, key: MessageKey)
 }
 
 // `now` has the work of the entry `was`, whose key is `origin`. If that has any text, it's marked
-// for review, and names the wording that the text was made for.
-pub spec fn is_carried(origin: MessageKey, was: Entry, now: Translation, plural: Text?) -> Bool {
+// for review, and names the wording that the text was made for. A plural only loses blank forms to
+// fit the header.
+pub spec fn is_carried(
+  origin: MessageKey,
+  was: Entry,
+  now: Translation,
+  plural: Text?,
+  count: PluralCount?,
+) -> Bool {
   is_still_doubtful = was.translation.needs_review and was.translation.made_for is not none
   keeps_work(was.translation, now, plural)
+    and (if plural is not none and count is none { now.forms.size >= was.translation.forms.size })
     and (is_blank(was.translation)
       or (now.needs_review
         and now.made_for is some(wording)
@@ -84,10 +122,10 @@ pub spec fn is_carried(origin: MessageKey, was: Entry, now: Translation, plural:
 }
 
 // A message whose plural has changed, come or gone gets its own old translation.
-pub spec fn carries_changed_plurals(before: Entries, after: Entries) -> Bool {
+pub spec fn carries_changed_plurals(before: Entries, after: Entries, count: PluralCount?) -> Bool {
   every key, now in after {
     if before.get(key) is some(was) and was.message.plural != now.message.plural {
-      is_carried(key, was, now.translation, now.message.plural)
+      is_carried(key, was, now.translation, now.message.plural, count)
     }
   }
 }
@@ -98,22 +136,28 @@ pub spec fn starts_from(
   predecessor: MessageKey?,
   now: Translation,
   plural: Text?,
+  count: PluralCount?,
 ) -> Bool {
   match predecessor {
     none =>
       is_untouched(now) and now.flags.size == 0 and not now.needs_review and now.made_for is none
-    some(origin) => before.get(origin) is some(was) and is_carried(origin, was, now, plural)
+    some(origin) => before.get(origin) is some(was) and is_carried(origin, was, now, plural, count)
   }
 }
 
 // However messages are paired, a new entry is empty or has the work of one that was replaced.
-pub spec fn invents_nothing(before: Entries, messages: Messages, after: Entries) -> Bool {
+pub spec fn invents_nothing(
+  before: Entries,
+  messages: Messages,
+  after: Entries,
+  count: PluralCount?,
+) -> Bool {
   every key, now in after {
     before.has(key)
-      or starts_from(before, none, now.translation, now.message.plural)
+      or starts_from(before, none, now.translation, now.message.plural, count)
       or any origin, was in before {
         is_predecessor(before, messages, origin)
-          and is_carried(origin, was, now.translation, now.message.plural)
+          and is_carried(origin, was, now.translation, now.message.plural, count)
       }
   }
 }
@@ -179,14 +223,20 @@ pub spec fn keeps_header(was: Entry, now: Entry) -> Bool {
     and now.translation.forms[1..] == forms[1..]
 }
 
-// All that an update owes the translators of a catalog.
-pub spec fn is_faithful(before: Catalog, messages: Messages, after: Catalog) -> Bool {
+// All that an update owes the translators of a catalog. `count` is the number of plural forms that
+// its header gives, if any.
+pub spec fn is_faithful(
+  before: Catalog,
+  messages: Messages,
+  after: Catalog,
+  count: PluralCount?,
+) -> Bool {
   loses_nothing(before.entries, after.entries)
     and marks_all_doubts(before.entries, after.entries)
-    and leaves_the_rest(before.entries, messages, after.entries)
-    and invents_nothing(before.entries, messages, after.entries)
+    and leaves_the_rest(before.entries, messages, after.entries, count)
+    and invents_nothing(before.entries, messages, after.entries, count)
     and retires_intact(before.entries, after.entries)
-    and carries_changed_plurals(before.entries, after.entries)
+    and carries_changed_plurals(before.entries, after.entries, count)
     and (if before.header is some(was) { after.header is some(now) and keeps_header(was, now) })
     and after.closing_comments == before.closing_comments
 }

@@ -15,8 +15,12 @@ pub data Update {
 
 pub fn plan(file: [u8], messages: Messages) -> Update {
   claim if succeeds and result.new_file is some(text) {
-    rules.is_faithful(po_reader.read(file), messages, po_reader.read(text))
-      and rules.is_up_to_date(po_reader.read(text).entries, messages)
+    rules.is_faithful(
+      po_reader.read(file),
+      messages,
+      po_reader.read(text),
+      plural_count_of(po_reader.read(text)),
+    ) and rules.is_up_to_date(po_reader.read(text).entries, messages)
   }
 
   claim if succeeds and result.new_file is none {
@@ -76,10 +80,14 @@ spec fn is_settled(catalog: Catalog, messages: Messages) -> Bool {
     and header.says_utf8(entry)
     and header.plural_count(entry) succeeds
     and rules.is_up_to_date(catalog.entries, messages)
+    and rules.fits_header(catalog.entries, plural_count_of(catalog))
 }
 
 fn updated(before: Catalog, messages: Messages) -> Catalog {
-  claim if succeeds { rules.is_faithful(before, messages, result) }
+  claim if succeeds {
+    rules.is_faithful(before, messages, result, plural_count_of(result))
+  }
+
   claim if succeeds { rules.is_up_to_date(result.entries, messages) }
   claim if succeeds { is_settled(result, messages) }
   claim if is_settled(before, messages) { succeeds and result == before }
@@ -102,8 +110,10 @@ fn write_checked(catalog: Catalog) -> Text {
 // Equal catalogs may have their entries in different orders, which no rule depends on.
 proof fn rules_hold_of_equal(before: Catalog, messages: Messages, after: Catalog, equal: Catalog) {
   require equal == after
-  require rules.is_faithful(before, messages, after), is_settled(after, messages)
-  claim rules.is_faithful(before, messages, equal) and is_settled(equal, messages)
+  require rules.is_faithful(before, messages, after, plural_count_of(after)),
+    is_settled(after, messages)
+  claim rules.is_faithful(before, messages, equal, plural_count_of(equal))
+    and is_settled(equal, messages)
 
   prove every key: MessageKey { equal.entries.get(key) == after.entries.get(key) }
 }

@@ -62,3 +62,9 @@ cp wrapped.po saved
 "$PROGRAM" app wrapped.po > /dev/null
 cmp saved wrapped.po
 grep -q strony wrapped.po
+
+# When the header gets another form, gettext's check refuses the entries until they're fitted to it.
+sed 's/nplurals=3/nplurals=4/' pl.po > four.po
+if msgfmt -c -o four.mo four.po 2> /dev/null; then exit 1; fi
+"$PROGRAM" app four.po > /dev/null
+msgfmt -c --use-fuzzy -o four.mo four.po
