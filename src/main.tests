@@ -339,3 +339,30 @@ test "a restored entry is fitted but a retired one isn't, and only an open revie
         + retired
   })
 }
+
+const french_header = header_with("nplurals=2; plural=n>1;")
+
+test "a call with a domain keeps its message in use, whatever the domain is" with scenarios {
+  source = """
+    dgettext("app", "Save")
+    gettext.dngettext(DOMAIN, "%d page", "%d pages", n)
+    dpgettext("app", "menu", "Open")
+    dpgettext("other", "menu", "Open")
+    pgettext("menu", "Open")
+    dnpgettext("app", "disk", "%d file", "%d files", n)
+    dgettext("app", label)
+    """
+  stdout = """
+    fr.po: 3 new, 0 doubtful, 0 retired, 0 restored
+      new       "%d page" / "%d pages"
+      new       "Open" in "menu"
+      new       "%d file" / "%d files" in "disk"
+
+    """
+  stderr = "msgupdate: own/m.py:7: warning: skipped a call whose message isn't literal text\n"
+  with_project(() => {
+    write_file("own/m.py", source)
+    write_file("fr.po", "{french_header}\nmsgid \"Save\"\nmsgstr \"Enregistrer\"\n")
+    expect run_command("own fr.po") == CommandResult { stdout, stderr }
+  })
+}
