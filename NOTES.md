@@ -2,7 +2,6 @@
 
 ## Open questions about the spec
 - **What format are the catalogs in?** The spec doesn't say. They're taken to be gettext's PO files, which Python's own translation functions use.
-- **Which are "the team's translation functions"?** Those in README.md are known, and the command line can add others. Gettext's `dgettext`, `dngettext`, `dpgettext` and `dnpgettext` aren't, since they may look in another domain's catalog. So their messages are left out or retired with no warning, where xgettext would take those of the first two from any domain.
 - **How light is "lightly reworded"?** Two wordings are paired if at least 70% of their characters match, in order.
 - **Is a .py file behind a symbolic link part of the source?** It's skipped with a warning, so its messages are retired. The alternatives are to follow the link, or to stop the run.
 - **Should a message that gets its plural back get its old forms back?** They stay in their comments, for a translator to copy. The comments don't record which form each was.

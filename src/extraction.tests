@@ -191,6 +191,10 @@ const signatures: List<Text> = [
   "npgettext(C, M, P, n)",
   "lazy_npgettext(C, M, P, n)",
   "npgettext_lazy(C, M, P, n)",
+  "dgettext('app', M)",
+  "dngettext(domain, M, P, n)",
+  "dpgettext(domain, C, M)",
+  "dnpgettext('app', C, M, P, n)",
 ]
 
 table Owner | prefix: Str {
@@ -209,7 +213,7 @@ table Spelling | source: Str         | text: Str {
   triple       | "''' a\n  # '''"    | " a\n  # "
 }
 
-type Signature = Int where 0 <= it < 15
+type Signature = Int where 0 <= it < 19
 type Nesting = List<Expression> where it.size <= 4
 
 data Use {
@@ -263,7 +267,7 @@ test "every call is found, wherever it is and however it's spelled" (
 }
 
 test "each function is found in each place" {
-  signature: Signature = each(0..15)
+  signature: Signature = each(0..19)
   var calls = List<Use>()
   for statement in Statement.all {
     for expression in Expression.all {

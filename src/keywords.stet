@@ -59,12 +59,13 @@ fn all_agree(keywords: [Keyword]) -> Bool {
   keywords.all(one => keywords.all(other => one.function != other.function or one == other))
 }
 
-// Those of gettext, and Django's and Flask-Babel's lazy forms.
+// Those of gettext, and Django's and Flask-Babel's lazy forms. A domain is ignored.
 const standard: List<Text> = [
   "_", "N_", "gettext", "gettext_noop", "gettext_lazy", "lazy_gettext",
   "ngettext:1,2", "ngettext_lazy:1,2", "lazy_ngettext:1,2",
   "pgettext:1c,2", "pgettext_lazy:1c,2", "lazy_pgettext:1c,2",
   "npgettext:1c,2,3", "npgettext_lazy:1c,2,3", "lazy_npgettext:1c,2,3",
+  "dgettext:2", "dngettext:2,3", "dpgettext:2c,3", "dnpgettext:2c,3,4",
 ]
 
 // Returns the standard keywords and the team's own, by function. The team's take precedence.

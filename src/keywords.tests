@@ -20,6 +20,6 @@ test "a misspelled keyword is refused" {
 }
 
 test "the team's keyword replaces a standard one" {
-  own = Keyword { function: "_", id: 2 }
-  expect with_standard([own]).get("_") == own and with_standard([own]).has("ngettext")
+  own = Keyword { function: each("_", "dngettext"), id: 2 }
+  expect with_standard([own]).get(own.function) == own and with_standard([own]).has("ngettext")
 }
