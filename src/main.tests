@@ -366,3 +366,29 @@ test "a call with a domain keeps its message in use, whatever the domain is" wit
     expect run_command("own fr.po") == CommandResult { stdout, stderr }
   })
 }
+
+test "a catalog with a NUL is refused, with the NUL's line, and nothing is written" with scenarios {
+  (entry, line) = each(
+    ("msgid \"Save\\0x\"\nmsgstr \"Enregistrer\"\n", 6),
+    ("#~ msgid \"Quit\"\n#~ msgstr \"\"\n#~ \"Quit\\x00ter\"\n", 8),
+  )
+  before = "{french_header}\n{entry}"
+  stderr = "msgupdate: fr.po:{line}: a string can't have a NUL, since gettext would end it there\n"
+  with_project(() => {
+    write_file("own/m.py", `_("Save")`)
+    write_file("de.po", "")
+    write_file("fr.po", before)
+    expect run_command("own de.po fr.po") == CommandResult { exit_code: 1, stderr }
+    expect read_file("de.po") == "" and read_file("fr.po") == before
+  })
+}
+
+test "an escape that only looks like a NUL is accepted" with scenarios {
+  entry = [`msgid "Type \\0 for the match"`, `msgstr "Tapez\040\\0 pour le tout"`].join("\n")
+  with_project(() => {
+    write_file("own/m.py", `_(r"Type \0 for the match")`)
+    write_file("fr.po", "{french_header}\n{entry}\n")
+    expect run_command("own fr.po")
+      == CommandResult { stdout: "fr.po: 0 new, 0 doubtful, 0 retired, 0 restored\n" }
+  })
+}
