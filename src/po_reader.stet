@@ -39,6 +39,9 @@ pub fn read(file: [u8]) -> Catalog {
     entry_count(result) == blocks_of(lines_of(file)).count(block => block.code.size > 0)
   }
 
+  // Gettext ends a string at a NUL, so it would take a catalog with one to say something else.
+  claim if succeeds { has_no_nul(result) }
+
   var catalog = Catalog {}
   blocks = blocks_of(lines_of(file))
   for at, block in blocks {

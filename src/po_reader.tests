@@ -142,3 +142,25 @@ test "a catalog is read whole, however it's laid out" (seed: u64) {
   expect found == catalog and found.entries.keys() == catalog.entries.keys()
   expect read(write(found)) == catalog
 }
+
+test "a NUL in any string is refused with its own line, however it's spelled" (seed: u64) {
+  var rng = random.new(seed)
+  catalog = layouts.any_catalog(edit rng)
+  lines = layouts.any_layout(edit rng, catalog).split('\n').map(line => "{line}")
+  spellings = ["\u{0}", `\0`, `\00`, `\000`, `\0001`, `\x0`, `\x00`, `\x0000z`, `\\\0`]
+  for index, line in lines {
+    // Of the comments, only #| has strings.
+    start = line.replace("#~", "").replace("#|", "").trim_prefix("\u{feff}").trim()
+    if start.starts_with("#") { continue }
+    (string, some(rest)) = line.cut_last('"') else continue
+
+    var damaged = copy lines
+    damaged[index] = "{string}{spellings[rng.below(spellings.size)]}\"{rest}"
+    expect refusal_of(damaged.join("\n"))?.line == index + 1
+  }
+}
+
+fn refusal_of(file: Str) -> Malformed? {
+  _ = read(file) catch e { return e }
+  none
+}

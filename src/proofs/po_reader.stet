@@ -37,10 +37,13 @@ spec fn wording_text(key: MessageKey, plural: Text?) -> [u8] {
   text_or_nothing(key.context) + key.id.bytes + text_or_nothing(plural)
 }
 
+spec fn entry_text(key: MessageKey, entry: Entry) -> [u8] {
+  wording_text(key, entry.message.plural) + joined(entry.translation.forms)
+}
+
 // The entry's context, id, plural and forms are the block's strings, byte for byte and in order.
 spec fn has_strings(block: Block, key: MessageKey, entry: Entry) -> Bool {
-  wording_text(key, entry.message.plural) + joined(entry.translation.forms)
-    == strings_on(block.code)
+  entry_text(key, entry) == strings_on(block.code)
 }
 
 spec fn is_flags(comment: Str) -> Bool { comment.starts_with("#,") or comment.starts_with("#!") }
@@ -90,6 +93,12 @@ spec fn has_block(catalog: Catalog, block: Block) -> Bool {
     (catalog.header is some(header) and is_read_from(block, header_key, header))
       or any key, entry in catalog.entries { is_read_from(block, key, entry) }
   }
+}
+
+// No context, message, plural or form has a NUL, in the header or in any entry.
+spec fn has_no_nul(catalog: Catalog) -> Bool {
+  (if catalog.header is some(header) { not entry_text(header_key, header).has(0) })
+    and (every key, entry in catalog.entries { not entry_text(key, entry).has(0) })
 }
 
 proof fn last_is_continued(before: [Field], after: [Field], more: [u8]) {
