@@ -38,7 +38,8 @@
 
 **Catalogs**
 - A catalog's name ends with .po, and it's in UTF-8. One with two entries for a message is refused, even if one is retired, as msgfmt refuses it. So is one with a CR inside a comment, which could hide entries, or a backslash in a flag, which could hide `fuzzy`.
-- Each keyword and each comment needs a line of its own, and a string can't go on to the next line by a backslash, though gettext allows those. A `\0` in a catalog's string is kept, though gettext ends the string there.
+- Each keyword and each comment needs a line of its own, and a string can't go on to the next line by a backslash, though gettext allows those.
+- A catalog with a NUL in any context, message, plural or translation is refused with the NUL's line, however it's spelled. That includes the header, retired entries and the wording after `#|`. A NUL in any other comment is kept, even in an unused plural form.
 - The header gets no dates, and is only changed to declare UTF-8 where it said ASCII or nothing. That replaces or adds its Content-Type line. A header is refused if another line would overrule that one, for gettext or for Python.
 - Where the header gives Plural-Forms, a plural entry in use with another number of forms is fitted to it, even if it's restored or carried. Blank forms are added at its end, or removed from there down to that number. Retired entries aren't fitted.
 - A fitted entry is marked for review if any form has text, so one with text beyond the header's number is marked on every run. Fitting adds no `#|`, and removes an old one if it's the only reason for the mark. A blank entry is neither marked nor listed for it.

@@ -11,6 +11,7 @@ pub table Problem | message: Str {
   lone_cr         | "a comment has a CR in it, but a line has to end with LF or CR LF"
   joined_flag     | "a flag can't have a backslash, which gettext may join to the next line"
   bad_string      | "expected a string in quotes, with C's escapes"
+  nul             | "a string can't have a NUL, since gettext would end it there"
   stray_string    | "this string has no keyword before it"
   bad_entry       | "an entry is [msgctxt] msgid msgstr, or [msgctxt] msgid msgid_plural msgstr[0] msgstr[1] ..."
   partly_retired  | "only some lines of this entry begin with #~"
@@ -47,6 +48,7 @@ pub fn read(file: [u8]) -> Catalog {
   for at, block in blocks {
     invariant every done in blocks[..at] { has_block(catalog, done) }
     invariant entry_count(catalog) == blocks[..at].count(done => done.code.size > 0)
+    invariant has_no_nul(catalog)
 
     first = block.code.first() else {
       catalog.closing_comments = block.comments.map(line => line.text)
@@ -141,6 +143,7 @@ fn blocks_of(take lines: List<Line>) -> List<Block> {
 fn read_entry(block: Block) -> (MessageKey, Entry) {
   require not block.code.is_empty()
   claim if succeeds { has_strings(block, result.0, result.1) }
+  claim if succeeds { not strings_on(block.code).has(0) }
   claim if succeeds { has_comments(block.comments, result.1.translation) }
 
   first = block.code[0]
@@ -234,13 +237,17 @@ fn unused_form_in(comment: Str) -> Text? {
 
 fn fields_of(lines: [Line]) -> Deque<Field> {
   claim if succeeds { contents_of(result.items()) == strings_on(lines) }
+  claim if succeeds { not strings_on(lines).has(0) }
 
   var fields = Deque<Field>()
   for at, line in lines {
     invariant contents_of(fields.items()) == strings_on(lines[..at])
+    invariant not strings_on(lines[..at]).has(0)
 
     keyword = line.text.cut('"').0
     contents = string_on(line) else fail Malformed { line: line.number, problem: :bad_string }
+    if contents.has(0) { refuse(line.number, :nul) }
+
     spec earlier = fields.items()
     if keyword.is_empty() {
       edit field = fields.last() else fail Malformed { line: line.number, problem: :stray_string }

@@ -99,14 +99,15 @@ table Mistake    | file: Str                                         | line: Int
   two_headers    | "msgid '';msgstr 'b';msgid '';msgstr 'c'"         | 3         | :duplicate
 }
 
+fn refusal_of(file: Str) -> Malformed? {
+  _ = read(file) catch e { return e }
+  none
+}
+
 test "a mistake is refused, with its line" {
   mistake = each(Mistake.all)
-  _ = read(mistake.file.replace("'", "\"").replace(";", "\n")) catch e {
-    expect e == Malformed { line: mistake.line, problem: mistake.problem }
-    return
-  }
-
-  panic("the mistake was accepted")
+  expect refusal_of(mistake.file.replace("'", "\"").replace(";", "\n"))
+    == Malformed { line: mistake.line, problem: mistake.problem }
 }
 
 expect read(concat(["#\n# ", [0xe9]])) fails Malformed { line: 2, problem: :not_utf8 }
@@ -120,7 +121,9 @@ test "a damaged catalog is refused, or survives being written" (position: u16, b
   expect read(write(catalog)) == catalog
 }
 
-test "any wording and any forms read back the same" (
+fn Wording.has_nul(self) -> Bool { "{@key.context else ""}{@key.id}{@plural else ""}".has(0) }
+
+test "any wording and any forms read back the same, unless they have a NUL" (
   wording: Wording,
   made_for: Wording?,
   form: Text,
@@ -132,7 +135,11 @@ test "any wording and any forms read back the same" (
   translation = Translation { forms, unused_forms: [form], made_for }
   entry = Entry { message: Message { plural: wording.plural }, translation, is_retired }
   catalog = Catalog { entries: Map.of_pairs([(wording.key, entry)]) }
-  expect read(write(catalog)) == catalog
+  if wording.has_nul() or made_for?.has_nul() == true or form.has(0) {
+    expect read(write(catalog)) fails Malformed { problem: :nul, .. }
+  } else {
+    expect read(write(catalog)) == catalog
+  }
 }
 
 test "a catalog is read whole, however it's laid out" (seed: u64) {
@@ -156,11 +163,11 @@ test "a NUL in any string is refused with its own line, however it's spelled" (s
 
     var damaged = copy lines
     damaged[index] = "{string}{spellings[rng.below(spellings.size)]}\"{rest}"
-    expect refusal_of(damaged.join("\n"))?.line == index + 1
+    expect refusal_of(damaged.join("\n")) == Malformed { line: index + 1, problem: :nul }
   }
 }
 
-fn refusal_of(file: Str) -> Malformed? {
-  _ = read(file) catch e { return e }
-  none
+test "a NUL in a translator's comment is kept, even in an unused form" {
+  file = "# a\u{0}b\n# Unused plural form: \"c\\000d\"\nmsgid \"a\"\nmsgstr \"\"\n"
+  expect write(read(file)) == file
 }
