@@ -1,11 +1,7 @@
 # Notes
 
 ## Open questions about the spec
-- **What format are the catalogs in?** The spec doesn't say. They're taken to be gettext's PO files, which Python's own translation functions use.
-- **How light is "lightly reworded"?** Two wordings are paired if at least 70% of their characters match, in order.
-- **Is a .py file behind a symbolic link part of the source?** It's skipped with a warning, so its messages are retired. The alternatives are to follow the link, or to stop the run.
-- **Should a message that gets its plural back get its old forms back?** They stay in their comments, for a translator to copy. The comments don't record which form each was.
-- **May a translator save a catalog while a run is going on?** Their save is kept unless it comes in the instant before the catalog is replaced. Ruling that out would take a lock that their editor also uses.
+None.
 
 ## Rules that must always hold
 1. No translation is ever lost, even when its message is retired or stops having a plural.
@@ -25,19 +21,19 @@
 - A message, its plural and its context have to be positional string literals, or sums of them. Any other call is skipped with a warning, and so is an empty message with no context, or one with `\0` or `\4` in it.
 - A message that's used both with and without a plural has one entry, with the plural. Of two different plurals the first is used, with a warning.
 - A note begins with the tag, after its `#` and in any case, and goes on through the comments directly below it in the same column. It's for the calls on the line of code that it's beside or above, or else on that statement's next line that has any. A line's calls are those with their name or their text on it, or else those whose parentheses it's in. A note that's for no call gets a warning.
-- Symbolic links below the source folder are skipped with a warning.
+- Symbolic links below the source folder are skipped with a warning, so messages that are only behind one are retired.
 - `--exclude` patterns are relative to the source folder, with no `./`.
 - A source folder with no .py files is refused, since it would retire everything.
 
 **Pairing**
 - Only a message with no entry is paired, and only with a translated entry whose message isn't in the source. One entry may be the predecessor of several messages.
-- Wordings are compared by their singular text, ignoring case. The closest wins. A tie goes to the same context, then exactly the same text, then a reviewed entry, then one that was still in use, and then the first.
+- Wordings are compared by their singular text, ignoring case, and are paired if at least 70% of their characters match, in order. The closest wins. A tie goes to the same context, then exactly the same text, then a reviewed entry, then one that was still in use, and then the first.
 - The predecessor stays, retired. Its comments and flags are copied with its translation.
 - A change of context or plural counts as different wording.
 - `#|` shows the wording that the translation was made for, even after several rewordings with no review.
 
 **Catalogs**
-- A catalog's name ends with .po, and it's in UTF-8. One with two entries for a message is refused, even if one is retired, as msgfmt refuses it. So is one with a CR inside a comment, which could hide entries, or a backslash in a flag, which could hide `fuzzy`.
+- A catalog is a gettext PO file. Its name ends with .po, and it's in UTF-8. One with two entries for a message is refused, even if one is retired, as msgfmt refuses it. So is one with a CR inside a comment, which could hide entries, or a backslash in a flag, which could hide `fuzzy`.
 - Each keyword and each comment needs a line of its own, and a string can't go on to the next line by a backslash, though gettext allows those.
 - A catalog with a NUL in any context, message, plural or translation is refused with the NUL's line, however it's spelled. That includes the header, retired entries and the wording after `#|`. A NUL in any other comment is kept, even in an unused plural form.
 - The header gets no dates, and is only changed to declare UTF-8 where it said ASCII or nothing. That replaces or adds its Content-Type line. A header is refused if another line would overrule that one, for gettext or for Python.
@@ -45,8 +41,9 @@
 - A fitted entry is marked for review if any form has text, so one with text beyond the header's number is marked on every run. Fitting adds no `#|`, and removes an old one if it's the only reason for the mark. A blank entry is neither marked nor listed for it.
 - Without Plural-Forms, nothing is fitted. A new plural entry gets two forms, and a carried one at least two.
 - Entries follow the source, by file name and then line. Retired ones come last, without notes or references. One with no translation and no comment is dropped.
-- A message that loses its plural keeps its other forms in `# Unused plural form:` comments, until a translator deletes them. One that gains a plural gets blank forms.
+- A message that loses its plural keeps its other forms in `# Unused plural form:` comments, until a translator deletes them. One that gains a plural gets blank forms, and any such comments stay, for a translator to copy from.
 - References give the line of the function's name. They're relative to the source folder, with `%20` for a space. Flags such as `python-format` are kept, but never added. As in gettext, flags may follow `#!` as well as `#,`, and `fuzzy` counts with a space beside it as well as a comma.
 - A catalog with nothing to change isn't rewritten. Any other is written with LF line ends, and long lines aren't wrapped. A comment that ends with a backslash gets a space after it, or gettext would join it to the next line.
 - A catalog that's named twice, or through a symbolic link, is updated once. Hard links are updated one by one, which parts them.
 - Each catalog is saved by itself. If one can't be, or someone changed it during the run, the others are still saved, and running again finishes the work.
+- There's no lock against a translator's editor, so a save in the instant before the catalog is replaced can be lost.
