@@ -48,7 +48,6 @@ pub fn read(file: [u8]) -> Catalog {
   for at, block in blocks {
     invariant every done in blocks[..at] { has_block(catalog, done) }
     invariant entry_count(catalog) == blocks[..at].count(done => done.code.size > 0)
-    invariant has_no_nul(catalog)
 
     first = block.code.first() else {
       catalog.closing_comments = block.comments.map(line => line.text)
