@@ -1,7 +1,7 @@
 # Notes
 
 ## Open questions about the spec
-None.
+- **Does the ban on NULs reach text that's quoted in a comment?** It's taken to cover the earlier wording after `#|`, which is a context, a message and a plural. It isn't taken to cover a `# Unused plural form:`, which gettext never reads.
 
 ## Rules that must always hold
 1. No translation is ever lost, even when its message is retired or stops having a plural.
@@ -39,7 +39,7 @@ None.
 - The header gets no dates, and is only changed to declare UTF-8 where it said ASCII or nothing. That replaces or adds its Content-Type line. A header is refused if another line would overrule that one, for gettext or for Python.
 - Where the header gives Plural-Forms, a plural entry in use with another number of forms is fitted to it, even if it's restored or carried. Blank forms are added at its end, or removed from there down to that number. Retired entries aren't fitted.
 - A fitted entry is marked for review if any form has text, so one with text beyond the header's number is marked on every run. Fitting adds no `#|`, and removes an old one if it's the only reason for the mark. A blank entry is neither marked nor listed for it.
-- Without Plural-Forms, nothing is fitted. A new plural entry gets two forms, and a carried one at least two.
+- Of two Plural-Forms lines the first counts, as it does for gettext. With none, nothing is fitted. A new plural entry gets two forms, and a carried one at least two.
 - Entries follow the source, by file name and then line. Retired ones come last, without notes or references. One with no translation and no comment is dropped.
 - A message that loses its plural keeps its other forms in `# Unused plural form:` comments, until a translator deletes them. One that gains a plural gets blank forms, and any such comments stay, for a translator to copy from.
 - References give the line of the function's name. They're relative to the source folder, with `%20` for a space. Flags such as `python-format` are kept, but never added. As in gettext, flags may follow `#!` as well as `#,`, and `fuzzy` counts with a space beside it as well as a comma.
