@@ -1,7 +1,8 @@
 # Notes
 
 ## Open questions about the spec
-- **Does the ban on NULs reach text that's quoted in a comment?** It's taken to cover the earlier wording after `#|`, which is a context, a message and a plural. It isn't taken to cover a `# Unused plural form:`, which gettext never reads.
+- **Is `%.f` a placeholder?** "An optional `.` with digits" is taken to need at least one digit. So a text with `%.f` is invalid in the percent style, though Python accepts it.
+- **Do a name's parentheses go with it when it's left out for pairing?** They're taken to, so "Hi %s" is a 100% match for "Hi %(username)s", as "Hi {}" is for "Hi {username}".
 
 ## Rules that must always hold
 1. No translation is ever lost, even when its message is retired or stops having a plural.
@@ -12,6 +13,8 @@
 6. A catalog is never left half written.
 7. Where the header gives Plural-Forms, every plural entry in use has that many forms after a run, or has more and is marked for review.
 8. Fitting an entry to the header never loses or moves a form that has text.
+9. After a run, every entry in use with a faulty form is marked for review.
+10. Renaming changes only placeholders' names, in a copy that's marked for review. The predecessor keeps its translation exactly.
 
 ## Other rules
 **Source**
@@ -28,9 +31,17 @@
 **Pairing**
 - Only a message with no entry is paired, and only with a translated entry whose message isn't in the source. One entry may be the predecessor of several messages.
 - Wordings are compared by their singular text, ignoring case, and are paired if at least 70% of their characters match, in order. The closest wins. A tie goes to the same context, then exactly the same text, then a reviewed entry, then one that was still in use, and then the first.
+- Two texts are a 100% match if they're the same, ignoring case, once the names are left out of their placeholders. That's done in each style that a text is valid in, whatever its entry's flags say.
 - The predecessor stays, retired. Its comments and flags are copied with its translation.
 - A change of context or plural counts as different wording.
 - `#|` shows the wording that the translation was made for, even after several rewordings with no review.
+
+**Placeholders**
+- Every entry in use, even a blank one, has `python-format` and `python-brace-format` just if it has those styles. Stale ones go, and missing ones are added last, in that order. That alone neither marks nor lists an entry.
+- Marking an entry for a faulty form adds no `#|`, and removes an old one if it's the only reason for the mark.
+- Renaming compares the names that are written in the text and plural of the predecessor itself, and not in its `#|`. `{}` has no name written, so it's never renamed. Each style that both messages have is taken by itself, and a form that's invalid in it isn't renamed in it.
+- An entry whose own plural changed isn't renamed, since no copy would remain.
+- A retired entry isn't flagged, checked or renamed, and nor is a `# Unused plural form:`, even one that this run makes. A form beyond the header's number is treated like any other.
 
 **Catalogs**
 - A catalog is a gettext PO file. Its name ends with .po, and it's in UTF-8. One with two entries for a message is refused, even if one is retired, as msgfmt refuses it. So is one with a CR inside a comment, which could hide entries, or a backslash in a flag, which could hide `fuzzy`.
@@ -42,7 +53,7 @@
 - Of two Plural-Forms lines the first counts, as it does for gettext. With none, nothing is fitted. A new plural entry gets two forms, and a carried one at least two.
 - Entries follow the source, by file name and then line. Retired ones come last, without notes or references. One with no translation and no comment is dropped.
 - A message that loses its plural keeps its other forms in `# Unused plural form:` comments, until a translator deletes them. One that gains a plural gets blank forms, and any such comments stay, for a translator to copy from.
-- References give the line of the function's name. They're relative to the source folder, with `%20` for a space. Flags such as `python-format` are kept, but never added. As in gettext, flags may follow `#!` as well as `#,`, and `fuzzy` counts with a space beside it as well as a comma.
+- References give the line of the function's name. They're relative to the source folder, with `%20` for a space. Flags other than those of the two styles are kept, but never added. As in gettext, flags may follow `#!` as well as `#,`, and one counts with a space beside it as well as a comma.
 - A catalog with nothing to change isn't rewritten. Any other is written with LF line ends, and long lines aren't wrapped. A comment that ends with a backslash gets a space after it, or gettext would join it to the next line.
 - A catalog that's named twice, or through a symbolic link, is updated once. Hard links are updated one by one, which parts them.
 - Each catalog is saved by itself. If one can't be, or someone changed it during the run, the others are still saved, and running again finishes the work.
