@@ -255,9 +255,9 @@ test "an entry with too few plural forms gets blank ones, and needs review if it
     + counted("user", ["", ""])
     + counted("day", ["%d dzień", "%d dni", ""])
   after = polish_header
-    + counted("page", ["%d strona", "%d strony", ""], "#: m.py:1\n#, fuzzy\n")
-    + counted("user", ["", "", ""], "#: m.py:2\n")
-    + counted("day", ["%d dzień", "%d dni", ""], "#: m.py:3\n")
+    + counted("page", ["%d strona", "%d strony", ""], "#: m.py:1\n#, fuzzy, python-format\n")
+    + counted("user", ["", "", ""], "#: m.py:2\n#, python-format\n")
+    + counted("day", ["%d dzień", "%d dni", ""], "#: m.py:3\n#, python-format\n")
   stdout = """
     pl.po: 0 new, 1 doubtful, 0 retired, 0 restored
       doubtful  "%d page" / "%d pages"
@@ -296,25 +296,25 @@ test "only blank forms are removed, and only where the header gives Plural-Forms
     expect run_command("own ja.po bare.po") == CommandResult { stdout }
     expect read_file("ja.po")
       == japanese_header
-        + counted("page", ["%dページ", "%d頁"], "#: m.py:1\n#, fuzzy\n")
-        + counted("user", [""], "#: m.py:2\n")
-        + counted("day", ["%d日"], "#: m.py:3\n#, fuzzy\n")
+        + counted("page", ["%dページ", "%d頁"], "#: m.py:1\n#, fuzzy, python-format\n")
+        + counted("user", [""], "#: m.py:2\n#, python-format\n")
+        + counted("day", ["%d日"], "#: m.py:3\n#, fuzzy, python-format\n")
     expect read_file("bare.po")
       == header_entry
-        + counted("page", ["%d strona", "%d strony", "%d stron"], "#: m.py:1\n")
-        + counted("user", ["", ""], "#: m.py:2\n")
-        + counted("day", ["%d dni"], "#: m.py:3\n")
+        + counted("page", ["%d strona", "%d strony", "%d stron"], "#: m.py:1\n#, python-format\n")
+        + counted("user", ["", ""], "#: m.py:2\n#, python-format\n")
+        + counted("day", ["%d dni"], "#: m.py:3\n#, python-format\n")
   })
 }
 
 test "a restored entry is fitted but a retired one isn't, and only an open review keeps its #|"
     with scenarios {
   reviewed = "#| msgid \"%d colour\"\n#| msgid_plural \"%d colours\"\n"
-  doubtful = "#, fuzzy\n#| msgid \"%d catalogue\"\n#| msgid_plural \"%d catalogues\"\n"
+  doubtful = "#| msgid \"%d catalogue\"\n#| msgid_plural \"%d catalogues\"\n"
   retired = counted("file", ["%d plik", "%d pliki"], mark: "#~ ")
   before = polish_header
     + counted("color", ["%d kolor", "%d kolory"], reviewed)
-    + counted("catalog", ["%d katalog", "%d katalogi"], doubtful)
+    + counted("catalog", ["%d katalog", "%d katalogi"], "#, fuzzy\n{doubtful}")
     + counted("page", ["%d strona", "%d strony"], mark: "#~ ")
     + counted("day", ["%d dzień", "%d dni", "%d dni"], mark: "#~ ")
     + retired
@@ -332,10 +332,14 @@ test "a restored entry is fitted but a retired one isn't, and only an open revie
     expect run_command("own pl.po") == CommandResult { stdout }
     expect read_file("pl.po")
       == polish_header
-        + counted("color", ["%d kolor", "%d kolory", ""], "#: m.py:1\n#, fuzzy\n")
-        + counted("catalog", ["%d katalog", "%d katalogi", ""], "#: m.py:2\n{doubtful}")
-        + counted("page", ["%d strona", "%d strony", ""], "#: m.py:3\n#, fuzzy\n")
-        + counted("day", ["%d dzień", "%d dni", "%d dni"], "#: m.py:4\n")
+        + counted("color", ["%d kolor", "%d kolory", ""], "#: m.py:1\n#, fuzzy, python-format\n")
+        + counted(
+          "catalog",
+          ["%d katalog", "%d katalogi", ""],
+          "#: m.py:2\n#, fuzzy, python-format\n{doubtful}",
+        )
+        + counted("page", ["%d strona", "%d strony", ""], "#: m.py:3\n#, fuzzy, python-format\n")
+        + counted("day", ["%d dzień", "%d dni", "%d dni"], "#: m.py:4\n#, python-format\n")
         + retired
   })
 }

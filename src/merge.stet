@@ -4,6 +4,7 @@ import ./catalog {
 }
 import ./pairing { Predecessors }
 import ./rules
+import ./style_flags
 
 // Gettext assumes English's two forms if the header doesn't say.
 const assumed_plural_count = 2
@@ -58,10 +59,8 @@ pub fn merge(before: Entries, messages: Messages, plural_count: PluralCount?) ->
 
     origin = if before.has(key) { some(key) } else { predecessors.find(key) }
     wording = Wording { key, plural: message.plural }
-    merged[key] = Entry {
-      message,
-      translation: translation_for(wording, before, origin, plural_count),
-    }
+    translation = translation_for(wording, before, origin, plural_count)
+    merged[key] = Entry { message, translation: guard_placeholders(wording, translation) }
   }
 
   for key, entry in before {
@@ -177,6 +176,12 @@ fn fit(translation: Translation, count: PluralCount) -> Translation {
   }
 
   fitted
+}
+
+// Returns the translation of an entry in use, with the flags for its styles.
+fn guard_placeholders(wording: Wording, take translation: Translation) -> Translation {
+  translation.flags = style_flags.updated(wording, translation.flags)
+  translation
 }
 
 // The notes and references go, since they describe source that's no longer there.

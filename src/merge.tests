@@ -169,3 +169,12 @@ test "a suggestion that a translator has cleared isn't made again" {
   cleared = "msgid 'Page 2'\nmsgstr ''\n\n#~ msgid 'Page 1'\n#~ msgstr 'Strona 1'"
   expect merged(cleared, ["Page 2"]) == cleared
 }
+
+test "an entry in use gets its flags with no mark, and a retired one keeps its own" {
+  expect merged("", ["%d"]) == "#, python-format\nmsgid '%d'\nmsgstr ''"
+
+  reviewed = "#| msgid '%d!'\nmsgid '%d'\nmsgstr '%d.'"
+  retired = merged("#, python-brace-format\n{reviewed}", [])
+  expect retired == "#, python-brace-format\n#~| msgid '%d!'\n#~ msgid '%d'\n#~ msgstr '%d.'"
+  expect merged(retired, ["%d"]) == "#, python-format\n{reviewed}"
+}

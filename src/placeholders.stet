@@ -1,5 +1,6 @@
 // Reads the placeholders in a text, in either of Python's two styles.
 import scan { Scanner }
+import ./catalog { Wording }
 
 pub table Style | flag: Str             | opt_out_flag: Str {
   percent       | "python-format"       | "no-python-format"
@@ -16,6 +17,19 @@ const digits = ascii_set("0123456789")
 const width_chars = ascii_set("0123456789#+-")
 const percent_letters = ascii_set("diouxXeEfFgGcrsa")
 const braces = ascii_set(`{}`)
+
+// Whether a message's text and any plural are both valid in this style, and either has a
+// placeholder.
+pub fn Style.is_used_by(self, wording: Wording) -> Bool {
+  @read_both(wording) is some(pieces) and pieces.any(piece => piece is :placeholder(_, _))
+}
+
+// Returns the pieces of a message's text and then of any plural, or none if either isn't valid.
+pub fn Style.read_both(self, wording: Wording) -> List<Piece>? {
+  var pieces = try @read(wording.key.id)
+  if wording.plural is some(plural) { pieces.append(try @read(plural)) }
+  pieces
+}
 
 // Returns none if the text isn't valid in this style.
 pub fn Style.read(self, text: Str) -> List<Piece>? {
