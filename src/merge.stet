@@ -2,6 +2,7 @@
 import ./catalog {
   Entries, Entry, Message, MessageKey, Messages, PluralCount, Translation, Wording,
 }
+import ./faults
 import ./pairing { Predecessors }
 import ./rules
 import ./style_flags
@@ -170,18 +171,23 @@ fn fit(translation: Translation, count: PluralCount) -> Translation {
   fitted.forms.grow_to(count, "")
   while fitted.forms.size > count and fitted.forms.last() == "" { _ = fitted.forms.pop() }
 
-  if translation.has_text() and not translation.needs_review {
-    fitted.needs_review = true
-    fitted.made_for = none  // It's from a finished review, and the wording isn't in doubt.
-  }
-
+  if translation.has_text() { mark_for_review(edit fitted) }
   fitted
 }
 
-// Returns the translation of an entry in use, with the flags for its styles.
+// Returns the translation of an entry in use, with the flags for its styles and a mark for any
+// faulty form.
 fn guard_placeholders(wording: Wording, take translation: Translation) -> Translation {
   translation.flags = style_flags.updated(wording, translation.flags)
+  if faults.has_faulty_form(wording, translation) { mark_for_review(edit translation) }
   translation
+}
+
+// Marks a translation whose forms are in doubt.
+fn mark_for_review(edit translation: Translation) {
+  if translation.needs_review { return }
+  translation.needs_review = true
+  translation.made_for = none  // It's from a finished review, and the wording isn't in doubt.
 }
 
 // The notes and references go, since they describe source that's no longer there.

@@ -178,3 +178,17 @@ test "an entry in use gets its flags with no mark, and a retired one keeps its o
   expect retired == "#, python-brace-format\n#~| msgid '%d!'\n#~ msgid '%d'\n#~ msgstr '%d.'"
   expect merged(retired, ["%d"]) == "#, python-format\n{reviewed}"
 }
+
+test "a faulty form is marked again if its mark is removed, until it's mended" {
+  marked = "#, fuzzy, python-format\nmsgid 'Quit %s'\nmsgstr 'Zamknij %d'"
+  unmarked = marked.replace("fuzzy, ", "")
+  expect merged("#| msgid 'Exit %s'\n{unmarked}", ["Quit %s"]) == marked
+
+  mended = each(marked, unmarked).replace("%d", "%s")
+  expect merged(mended, ["Quit %s"]) == mended
+}
+
+test "an unused plural form isn't checked" {
+  entry = "# Unused plural form: '%d'\n#, python-format\nmsgid '%s'\nmsgstr '%s.'"
+  expect merged(entry, ["%s"]) == entry
+}

@@ -1,6 +1,7 @@
 // Lists what an update leaves for a catalog's translators.
 import printf
 import ./catalog { Entries, Entry, Wording }
+import ./faults
 import ./quoting { quote }
 
 type Status = new | doubtful | retired | restored
@@ -32,9 +33,14 @@ fn items_of(before: Entries, after: Entries) -> List<Item> {
   var items = List<Item>()
   for key, entry in after {
     status = status_in_use(before.get(key), entry) else continue
-    var description = describe_wording(Wording { key, plural: entry.message.plural })
+    wording = Wording { key, plural: entry.message.plural }
+    var description = describe_wording(wording)
     if status is :doubtful and entry.translation.made_for is some(earlier) {
       description.add(" (was {describe_wording(earlier)})")
+    }
+
+    if status is :doubtful and faults.has_faulty_form(wording, entry.translation) {
+      description.add(" [placeholders]")
     }
 
     items.push(Item { status, description })
