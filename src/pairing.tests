@@ -34,6 +34,34 @@ test "a different message isn't paired" {
   expect predecessor(after, [before]) is none
 }
 
+test "texts that only differ in case and in their placeholders' names are paired" {
+  (before, after) = each(
+    (`Hi {n}`, `HI {the_user_name}`),
+    (`Hi {}`, `Hi {the_user_name}`),
+    ("Hi %s", "Hi %(the_user_name)s"),
+    (`%(a)d {b!r:>3}`, `%(the_page_number)d {the_user_name!r:>3}`),
+    (`{n}%`, `{the_percentage}%`),
+  )
+  expect predecessor(after, [before]) == before
+}
+
+test "names count in a style that the text isn't valid in, and so does the rest of a placeholder" {
+  (before, after) = each(
+    ("%(n)d%", "%(the_percentage)d%"),
+    ("%(n)S", "%(the_user_name)S"),
+    (`{{n}}`, `{{the_user_name}}`),
+    ("%(n)d", "%(the_user_name)s"),
+    (`{n:3}`, `{the_user_name}`),
+  )
+  expect predecessor(after, [before]) is none
+}
+
+test "a match but for names beats a light rewording, and ties with a match but for case" {
+  expect predecessor(`Hi {user}`, [`Hi {user}!`, `Hi {n}`]) == `Hi {n}`
+  expect predecessor(`Hi {user}`, [`Hi {n}`, `HI {user}`]) == `Hi {n}`
+  expect predecessor(`Hi {user}`, [`HI {user}`, `Hi {n}`]) == `HI {user}`
+}
+
 test "the closest wording wins, and then the first" {
   expect predecessor("Save files", ["Save a file", "Save file", "Save all files"]) == "Save file"
   expect predecessor("Page 3", ["Page 2", "Page 1"]) == "Page 2"

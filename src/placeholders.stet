@@ -97,6 +97,36 @@ fn brace_piece(edit scanner: Scanner) -> Piece? {
   :placeholder(name, after_name[..after_name.size - scanner.remaining()])
 }
 
+// Returns a text with the names left out of its placeholders, in each style that it's valid in.
+pub fn without_names(take text: Text) -> Text {
+  for style in Style.all {
+    pieces = style.read(text) else continue
+    text = style.write(pieces.map(piece => piece.with_name("")))
+  }
+
+  text
+}
+
+pub fn Piece.with_name(self, name: Str) -> Piece {
+  if self is :placeholder(_, ending) { :placeholder(name, ending) } else { self }
+}
+
+pub fn Style.write(self, pieces: [Piece]) -> Text {
+  claim result.bytes == spelling(self, pieces)
+
+  var text = ""
+  for piece in pieces {
+    match piece {
+      :plain(plain) => text.add(plain)
+      :placeholder(name, ending) if self is :brace => text.add("\{{name}{ending}")
+      :placeholder("", ending) => text.add("%{ending}")
+      :placeholder(name, ending) => text.add("%({name}){ending}")
+    }
+  }
+
+  text
+}
+
 pub spec fn spelling(style: Style, pieces: [Piece]) -> [u8] {
   pieces.flat_map(piece => piece_spelling(style, piece))
 }
