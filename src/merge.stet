@@ -4,6 +4,7 @@ import ./catalog {
 }
 import ./faults
 import ./pairing { Predecessors }
+import ./renaming
 import ./rules
 import ./style_flags
 
@@ -155,8 +156,11 @@ fn translation_for(
   entry = before[key]
   translation = if wording == (Wording { key, plural: entry.message.plural }) {
     entry.translation
-  } else {
+  } else if key == wording.key {
+    // It isn't renamed, since no copy would remain of what the translator wrote.
     carry_over(key, entry, wording.plural, plural_count)
+  } else {
+    carry_over(key, renaming.renamed_copy(key, entry, wording), wording.plural, plural_count)
   }
 
   if wording.plural is not none and plural_count is some(count) { return fit(translation, count) }

@@ -192,3 +192,22 @@ test "an unused plural form isn't checked" {
   entry = "# Unused plural form: '%d'\n#, python-format\nmsgid '%s'\nmsgstr '%s.'"
   expect merged(entry, ["%s"]) == entry
 }
+
+test "neither the predecessor nor a form that becomes unused is renamed" {
+  before = """
+    msgid '%(n)d file'
+    msgid_plural '%(n)d files'
+    msgstr[0] '%(n)d plik'
+    msgstr[1] '%(n)d pliki'
+    """
+  expect merged(before, ["%(count)d file"]) == """
+    # Unused plural form: '%(n)d pliki'
+    #, fuzzy, python-format
+    #| msgid '%(n)d file'
+    #| msgid_plural '%(n)d files'
+    msgid '%(count)d file'
+    msgstr '%(count)d plik'
+
+    #~ {before.replace("\n", "\n#~ ")}
+    """
+}

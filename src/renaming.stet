@@ -1,0 +1,56 @@
+// Follows a placeholder's new name into the translation that's carried to a reworded message.
+import ./catalog { Entry, MessageKey, Wording }
+import ./placeholders { Piece, Style }
+import ./style_flags
+
+data Renaming { gone: Text, come: Text }
+
+// Returns a copy of the predecessor `entry`, whose key is `origin`, for a message with this
+// wording.
+pub fn renamed_copy(origin: MessageKey, entry: Entry, wording: Wording) -> Entry {
+  earlier = Wording { key: origin, plural: entry.message.plural }
+  percent = renaming_between(earlier, wording, entry.translation.flags, :percent)
+  brace = renaming_between(earlier, wording, entry.translation.flags, :brace)
+
+  var renamed = copy entry
+  for index, form in entry.translation.forms {
+    // With no plural, the forms after the first are about to become unused ones.
+    if index == 0 or wording.plural is not none {
+      renamed.translation.forms[index] = rename(rename(form, :percent, percent), :brace, brace)
+    }
+  }
+
+  renamed
+}
+
+// Returns none unless both messages have the style, and just one name has gone and one has come.
+// The flags are carried with the translation, so they apply to both.
+fn renaming_between(earlier: Wording, later: Wording, flags: [Text], style: Style) -> Renaming? {
+  old_names = try names_in(earlier, flags, style)
+  new_names = try names_in(later, flags, style)
+  [gone] = old_names.difference(new_names).keys() else return none
+  [come] = new_names.difference(old_names).keys() else return none
+  Renaming { gone, come }
+}
+
+// Returns the names that are written in a message's placeholders, or none if it lacks the style.
+fn names_in(wording: Wording, flags: [Text], style: Style) -> Set<Text>? {
+  if not style_flags.has_style(wording, flags, style) { return none }
+
+  var names = Set<Text>()
+  for piece in try style.read_both(wording) {
+    if piece is :placeholder(name, _) and not name.is_empty() { names.add(name) }
+  }
+
+  names
+}
+
+fn rename(form: Str, style: Style, renaming: Renaming?) -> Text {
+  names = renaming else return form
+  pieces = style.read(form) else return form
+  style.write(pieces.map(piece => names.applied_to(piece)))
+}
+
+fn Renaming.applied_to(self, piece: Piece) -> Piece {
+  if piece is :placeholder(name, _) and name == @gone { piece.with_name(@come) } else { piece }
+}

@@ -1,0 +1,45 @@
+import ./catalog { Message, Translation }
+
+// A message is written as id/plural, and only needs its id.
+fn carried_form(before: Str, after: Str, form: Str, flags: List<Text> = []) -> Text {
+  (old_id, old_plural) = before.cut('/')
+  (id, plural) = after.cut('/')
+  translation = Translation { forms: [form], flags }
+  entry = Entry { message: Message { plural: old_plural }, translation }
+  wording = Wording { key: MessageKey { id }, plural }
+  renamed_copy(MessageKey { id: old_id }, entry, wording).translation.forms[0]
+}
+
+test "the one new name replaces the one old name, in placeholders alone" {
+  (before, after, form, expected) = each(
+    ("%(name)s", "%(user)s", "Salut %(name)s, name", "Salut %(user)s, name"),
+    ("%(a)s", "%(b)s", `%(a)5d %%(a)s {a} %(aa)s %(a)s`, `%(b)5d %%(a)s {a} %(aa)s %(b)s`),
+    (`{a} {c}`, `{c} {b} {b}`, `é{a!r:a>3} {{a}} {a.x} {c}`, `é{b!r:a>3} {{a}} {a.x} {c}`),
+    (`%(a)s {b}`, `%(b)s {a}`, `{b} %(a)s`, `{a} %(b)s`),
+    (`%(a)s {a}`, `%(b)s {b}`, `%(a)s {a} %`, `%(a)s {b} %`),
+    ("%(a)s", "%(b)d", "%(a)s", "%(b)s"),
+    (`{0}`, `{a}`, `{0}`, `{a}`),
+    (`{a} {}`, `{b}`, `{a} {}`, `{b} {}`),
+    (`{who}/{n}`, `{count}/{who}`, `{who} {n}`, `{who} {count}`),
+  )
+  expect carried_form(before, after, form) == expected
+}
+
+test "nothing is renamed unless just one name has gone and one has come, in one style" {
+  (before, after, form) = each(
+    (`{a} {b}`, `{x} {y}`, `{a} {b}`),
+    (`{a} {b}`, `{x}`, `{a} {b}`),
+    (`{a}`, `{x} {y}`, `{a}`),
+    (`{a}`, `{}`, `{a}`),
+    (`{}`, `{a}`, `{0}`),
+    (`{0}`, `{a}`, `{}`),
+    (`{a}`, "%(b)s", `{a}`),
+    (`{a}/{a}`, `{b}/{a}`, `{a}`),
+    (`{a}`, `{b}/{`, `{a}`),
+  )
+  expect carried_form(before, after, form) == form
+}
+
+test "a style that a flag turns off isn't renamed" {
+  expect carried_form(`%(a)s {a}`, `%(b)s {b}`, `%(a)s {a}`, ["no-python-format"]) == `%(a)s {b}`
+}
