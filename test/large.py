@@ -36,3 +36,11 @@ for contents in updated:
 
 subprocess.run(command, check=True, capture_output=True)
 assert [catalog.read_text() for catalog in catalogs] == updated
+
+# One message with very many placeholders, of which one is renamed.
+holes = " ".join(f"{{n{n}}} %(n{n})s" for n in range(50_000))
+Path("long").mkdir()
+Path("long/m.py").write_text(f'_("{holes} {{new}}")')
+Path("long.po").write_text(f'msgid "{holes} {{old}}"\nmsgstr "{{old}} {holes}"\n')
+subprocess.run([os.environ["PROGRAM"], "long", "long.po"], check=True, capture_output=True)
+assert f'\nmsgstr "{{new}} {holes}"\n' in Path("long.po").read_text()
