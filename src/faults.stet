@@ -1,6 +1,7 @@
 // Finds the forms whose placeholders don't match their message's.
 import ./catalog { Translation, Wording }
 import ./placeholders { Style }
+import ./rules
 import ./style_flags
 
 // What identifies a placeholder. Only a percent one has a letter.
@@ -13,6 +14,8 @@ data Needs {
 }
 
 pub fn has_faulty_form(wording: Wording, translation: Translation) -> Bool {
+  claim result == rules.has_faulty_form(wording, translation)
+
   Style.all.any(style => {
     style_flags.has_style(wording, translation.flags, style)
       and translation.forms.any(form => not form.is_empty() and not matches(style, wording, form))

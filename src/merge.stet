@@ -25,15 +25,23 @@ pub fn merge(before: Entries, messages: Messages, plural_count: PluralCount?) ->
   claim every key, now in result {
     if not before.has(key) {
       predecessor = Predecessors(before, messages).find(key)
-      rules.starts_from(before, predecessor, now.translation, now.message.plural, plural_count)
-        and (if predecessor is some(origin) { rules.is_predecessor(before, messages, origin) })
+      rules.starts_from(
+        before,
+        predecessor,
+        now.translation,
+        rules.wording_of(key, now),
+        plural_count,
+      ) and (if predecessor is some(origin) { rules.is_predecessor(before, messages, origin) })
     }
   }
 
   // Together these say that a second merge changes nothing.
   claim rules.is_up_to_date(result, messages)
   claim rules.fits_header(result, plural_count)
-  claim if rules.is_up_to_date(before, messages) and rules.fits_header(before, plural_count) {
+  claim rules.guards_placeholders(result)
+  claim if rules.is_up_to_date(before, messages)
+      and rules.fits_header(before, plural_count)
+      and rules.guards_placeholders(before) {
     result == before
   }
 
@@ -53,7 +61,7 @@ pub fn merge(before: Entries, messages: Messages, plural_count: PluralCount?) ->
           before,
           predecessors.find(done),
           now.translation,
-          now.message.plural,
+          rules.wording_of(done, now),
           plural_count,
         )
       }
@@ -61,8 +69,10 @@ pub fn merge(before: Entries, messages: Messages, plural_count: PluralCount?) ->
 
     origin = if before.has(key) { some(key) } else { predecessors.find(key) }
     wording = Wording { key, plural: message.plural }
-    translation = translation_for(wording, before, origin, plural_count)
-    merged[key] = Entry { message, translation: guard_placeholders(wording, translation) }
+    merged[key] = Entry {
+      message,
+      translation: translation_for(wording, before, origin, plural_count),
+    }
   }
 
   for key, entry in before {
@@ -84,7 +94,7 @@ pub fn merge(before: Entries, messages: Messages, plural_count: PluralCount?) ->
           before,
           predecessors.find(done),
           now.translation,
-          now.message.plural,
+          rules.wording_of(done, now),
           plural_count,
         )
       }
@@ -108,6 +118,7 @@ spec fn is_merged(
     and not now.is_retired
     and is_fair_translation(key, before, message.plural, now.translation, count)
     and rules.fits(now.translation, message.plural, count)
+    and rules.is_guarded(rules.wording_of(key, now), now.translation)
 }
 
 spec fn is_fair_translation(
@@ -121,7 +132,7 @@ spec fn is_fair_translation(
   match before {
     none => is_marked
     some(was) if was.message.plural == plural =>
-      rules.is_only_fitted(was.translation, now, plural, count)
+      rules.is_only_checked(was.translation, now, Wording { key, plural }, count)
     some(was) => is_marked and rules.is_carried(key, was, now, plural, count)
   }
 }
@@ -145,13 +156,15 @@ fn translation_for(
   }
 
   claim if origin != wording.key {
-    rules.starts_from(before, origin, result, wording.plural, plural_count)
+    rules.starts_from(before, origin, result, wording, plural_count)
   }
 
   claim rules.fits(result, wording.plural, plural_count)
+  claim rules.is_guarded(wording, result)
 
   form_count = if wording.plural is none { 1 } else { plural_count else assumed_plural_count }
-  key = origin else return Translation { forms: List.filled(form_count, "") }
+  key = origin
+    else return guard_placeholders(wording, Translation { forms: List.filled(form_count, "") })
 
   entry = before[key]
   translation = if wording == (Wording { key, plural: entry.message.plural }) {
@@ -163,12 +176,67 @@ fn translation_for(
     carry_over(key, renaming.renamed_copy(key, entry, wording), wording.plural, plural_count)
   }
 
-  if wording.plural is not none and plural_count is some(count) { return fit(translation, count) }
-  translation
+  checked = fit_and_guard(wording, translation, plural_count)
+  proof stays_carried(key, entry, translation, checked, wording, plural_count)
+  proof if key != wording.key {
+    stays_carried(
+      key,
+      renaming.renamed_copy(key, entry, wording),
+      translation,
+      checked,
+      wording,
+      plural_count,
+    )
+  }
+
+  checked
+}
+
+// Fitting and guarding a carried translation undo nothing that carrying it did.
+proof fn stays_carried(
+  key: MessageKey,
+  was: Entry,
+  carried: Translation,
+  now: Translation,
+  wording: Wording,
+  count: PluralCount?,
+) {
+  require rules.is_only_checked(carried, now, wording, count)
+  claim if rules.is_carried(key, was, carried, wording.plural, count) {
+    rules.is_carried(key, was, now, wording.plural, count)
+  }
+}
+
+fn fit_and_guard(
+  wording: Wording,
+  translation: Translation,
+  plural_count: PluralCount?,
+) -> Translation {
+  claim rules.is_only_checked(translation, result, wording, plural_count)
+  claim rules.fits(result, wording.plural, plural_count)
+  claim rules.is_guarded(wording, result)
+  claim if rules.is_blank(translation) { rules.is_blank(result) }
+
+  if wording.plural is not none and plural_count is some(count) {
+    return guard_placeholders(wording, fit(translation, count))
+  }
+
+  guard_placeholders(wording, translation)
 }
 
 // Returns a plural translation with the header's number of forms, or as near as its text allows.
 fn fit(translation: Translation, count: PluralCount) -> Translation {
+  // The rules only ask whether there's a plural, so "" stands for any.
+  claim rules.keeps_work(translation, result, "")
+  claim rules.fits(result, "", count)
+  claim if translation.forms.size == count {
+    result == translation
+  } else if translation.needs_review or rules.is_blank(translation) {
+    result == Translation { ..translation, forms: result.forms }
+  } else {
+    result == Translation { ..translation, forms: result.forms, needs_review: true, made_for: none }
+  }
+
   if translation.forms.size == count { return translation }
 
   var fitted = copy translation
@@ -182,6 +250,18 @@ fn fit(translation: Translation, count: PluralCount) -> Translation {
 // Returns the translation of an entry in use, with the flags for its styles and a mark for any
 // faulty form.
 fn guard_placeholders(wording: Wording, take translation: Translation) -> Translation {
+  spec was = old translation
+  claim if rules.has_faulty_form(wording, was) and not was.needs_review {
+    not rules.is_blank(was)
+      and result == Translation { ..was, flags: result.flags, needs_review: true, made_for: none }
+  } else {
+    result == Translation { ..was, flags: result.flags }
+  }
+
+  claim rules.other_flags(result.flags) == rules.other_flags(was.flags)
+  claim if rules.has_right_flags(wording, was.flags) { result.flags == was.flags }
+  claim rules.is_guarded(wording, result)
+
   translation.flags = style_flags.updated(wording, translation.flags)
   if faults.has_faulty_form(wording, translation) { mark_for_review(edit translation) }
   translation

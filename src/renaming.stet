@@ -1,5 +1,5 @@
 // Follows a placeholder's new name into the translation that's carried to a reworded message.
-import ./catalog { Entry, MessageKey, Wording }
+import ./catalog { Entry, MessageKey, Translation, Wording }
 import ./placeholders { Piece, Style }
 import ./style_flags
 
@@ -8,6 +8,22 @@ data Renaming { gone: Text, come: Text }
 // Returns a copy of the predecessor `entry`, whose key is `origin`, for a message with this
 // wording.
 pub fn renamed_copy(origin: MessageKey, entry: Entry, wording: Wording) -> Entry {
+  spec was = entry.translation.forms
+  claim result == Entry {
+    ..entry,
+    translation: Translation { ..entry.translation, forms: result.translation.forms },
+  }
+
+  claim result.translation.forms.size == was.size
+  claim every index, now in result.translation.forms {
+    (now == "") == (was[index] == "")
+      and if index > 0 and wording.plural is none {
+        now == was[index]
+      } else {
+        only_names_differ(was[index], now)
+      }
+  }
+
   earlier = Wording { key: origin, plural: entry.message.plural }
   percent = renaming_between(earlier, wording, entry.translation.flags, :percent)
   brace = renaming_between(earlier, wording, entry.translation.flags, :brace)
@@ -46,6 +62,9 @@ fn names_in(wording: Wording, flags: [Text], style: Style) -> Set<Text>? {
 }
 
 fn rename(form: Str, style: Style, renaming: Renaming?) -> Text {
+  claim is_renamed_in(style, form, result)
+  claim (result == "") == (form == "")
+
   names = renaming else return form
   pieces = style.read(form) else return form
   style.write(pieces.map(piece => names.applied_to(piece)))
@@ -53,4 +72,27 @@ fn rename(form: Str, style: Style, renaming: Renaming?) -> Text {
 
 fn Renaming.applied_to(self, piece: Piece) -> Piece {
   if piece is :placeholder(name, _) and name == @gone { piece.with_name(@come) } else { piece }
+}
+
+// At most one name has been replaced in each style, and nothing else has changed.
+spec fn only_names_differ(was: Str, now: Str) -> Bool {
+  any halfway: Text {
+    is_renamed_in(:percent, was, halfway) and is_renamed_in(:brace, halfway, now)
+  }
+}
+
+spec fn is_renamed_in(style: Style, was: Str, now: Str) -> Bool {
+  now == was
+    or (style.read(was) is some(pieces) and any names: Renaming {
+      now.bytes
+        == placeholders.spelling(style, pieces.map(piece => with_name_replaced(piece, names)))
+    })
+}
+
+spec fn with_name_replaced(piece: Piece, names: Renaming) -> Piece {
+  match piece {
+    :plain(_) => piece
+    :placeholder(name, ending) =>
+      :placeholder(if name == names.gone { names.come } else { name }, ending)
+  }
 }

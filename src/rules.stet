@@ -1,7 +1,15 @@
 // The rules of NOTES.md, as merge.stet's claims use them. They call none of the code that they
-// judge.
+// judge. Those about placeholders build on `is_used_by`, `matches` and `renamed_copy`, which are
+// checked in their own modules.
 import ./catalog {
   Catalog, Entries, Entry, Message, MessageKey, Messages, PluralCount, Translation, Wording,
+}
+import ./faults
+import ./placeholders { Style }
+import ./renaming
+
+pub spec fn wording_of(key: MessageKey, entry: Entry) -> Wording {
+  Wording { key, plural: entry.message.plural }
 }
 
 pub spec fn is_blank(translation: Translation) -> Bool {
@@ -15,7 +23,7 @@ pub spec fn is_untouched(translation: Translation) -> Bool {
 // Everything that a translator wrote in `was` is still in `now`, whose message has this plural.
 pub spec fn keeps_work(was: Translation, now: Translation, plural: Text?) -> Bool {
   now.comments == was.comments
-    and now.flags == was.flags
+    and other_flags(now.flags) == other_flags(was.flags)
     and (now.needs_review or not was.needs_review)
     and keeps_forms(was, now, plural)
     and (every form in was.forms {
@@ -49,18 +57,20 @@ pub spec fn loses_nothing(before: Entries, after: Entries) -> Bool {
 }
 
 // A translation that isn't marked for review was already there, unmarked, for the very same
-// wording.
+// wording. Only the flags for its styles may differ.
 pub spec fn marks_all_doubts(before: Entries, after: Entries) -> Bool {
   every key, now in after {
     now.translation.needs_review
       or is_blank(now.translation)
       or (before.get(key) is some(was)
         and was.message.plural == now.message.plural
-        and was.translation == now.translation)
+        and was.translation == (Translation { ..now.translation, flags: was.translation.flags })
+        and other_flags(was.translation.flags) == other_flags(now.translation.flags))
   }
 }
 
-// A message whose wording is the same keeps its translation, apart from fitting it to the header.
+// A message whose wording is the same keeps its translation, apart from fitting it to the header
+// and guarding its placeholders.
 pub spec fn leaves_the_rest(
   before: Entries,
   messages: Messages,
@@ -70,27 +80,33 @@ pub spec fn leaves_the_rest(
   every key, message in messages {
     if before.get(key) is some(was) and was.message.plural == message.plural {
       after.get(key) is some(now)
-        and is_only_fitted(was.translation, now.translation, message.plural, count)
+        and is_only_checked(
+          was.translation,
+          now.translation,
+          Wording { key, plural: message.plural },
+          count,
+        )
     }
   }
 }
 
 // A translation stays as it is, so that no review is wasted, unless it has the wrong number of
-// forms. Then any text needs review, and a new mark names no earlier wording.
-pub spec fn is_only_fitted(
+// forms or a faulty one. Then any text needs review, and a new mark names no earlier wording. Its
+// flags only change if they're wrong, and that's no reason for a mark.
+pub spec fn is_only_checked(
   was: Translation,
   now: Translation,
-  plural: Text?,
+  wording: Wording,
   count: PluralCount?,
 ) -> Bool {
-  if plural is not none and count is some(wanted) and was.forms.size != wanted {
-    is_newly_marked = not was.needs_review and not is_blank(was)
-    keeps_work(was, now, plural)
-      and now.needs_review == (was.needs_review or is_newly_marked)
-      and if is_newly_marked { now.made_for is none } else { now.made_for == was.made_for }
-  } else {
-    now == was
-  }
+  is_misfit = wording.plural is not none and count is some(wanted) and was.forms.size != wanted
+  is_newly_marked =
+    not was.needs_review and not is_blank(was) and (is_misfit or has_faulty_form(wording, was))
+  keeps_work(was, now, wording.plural)
+    and (is_misfit or (now.forms == was.forms and now.unused_forms == was.unused_forms))
+    and (if has_right_flags(wording, was.flags) { now.flags == was.flags })
+    and now.needs_review == (was.needs_review or is_newly_marked)
+    and if is_newly_marked { now.made_for is none } else { now.made_for == was.made_for }
 }
 
 // An entry that a reworded message may take its translation from.
@@ -121,6 +137,17 @@ pub spec fn is_carried(
         }))
 }
 
+// A new message has its predecessor's work, once any renaming has been followed.
+spec fn is_copied(
+  origin: MessageKey,
+  was: Entry,
+  now: Translation,
+  wording: Wording,
+  count: PluralCount?,
+) -> Bool {
+  is_carried(origin, renaming.renamed_copy(origin, was, wording), now, wording.plural, count)
+}
+
 // A message whose plural has changed, come or gone gets its own old translation.
 pub spec fn carries_changed_plurals(before: Entries, after: Entries, count: PluralCount?) -> Bool {
   every key, now in after {
@@ -135,13 +162,15 @@ pub spec fn starts_from(
   before: Entries,
   predecessor: MessageKey?,
   now: Translation,
-  plural: Text?,
+  wording: Wording,
   count: PluralCount?,
 ) -> Bool {
   match predecessor {
-    none =>
-      is_untouched(now) and now.flags.size == 0 and not now.needs_review and now.made_for is none
-    some(origin) => before.get(origin) is some(was) and is_carried(origin, was, now, plural, count)
+    none => is_untouched(now)
+      and other_flags(now.flags).size == 0
+      and not now.needs_review
+      and now.made_for is none
+    some(origin) => before.get(origin) is some(was) and is_copied(origin, was, now, wording, count)
   }
 }
 
@@ -154,10 +183,10 @@ pub spec fn invents_nothing(
 ) -> Bool {
   every key, now in after {
     before.has(key)
-      or starts_from(before, none, now.translation, now.message.plural, count)
+      or starts_from(before, none, now.translation, wording_of(key, now), count)
       or any origin, was in before {
         is_predecessor(before, messages, origin)
-          and is_carried(origin, was, now.translation, now.message.plural, count)
+          and is_copied(origin, was, now.translation, wording_of(key, now), count)
       }
   }
 }
@@ -200,6 +229,52 @@ pub spec fn fits(translation: Translation, plural: Text?, count: PluralCount?) -
   if plural is not none and count is some(wanted) {
     forms.size == wanted
       or (forms.size > wanted and forms[forms.size - 1] != "" and translation.needs_review)
+  }
+}
+
+// The flags as gettext reads them, for which a space ends one too.
+pub spec fn flag_words(flags: [Text]) -> [[u8]] { flags.flat_map(flag => flag.bytes.parts(' ')) }
+
+pub spec fn is_style_flag(word: [u8]) -> Bool {
+  word == "python-format" or word == "python-brace-format"
+}
+
+pub spec fn other_flags(flags: [Text]) -> [[u8]] {
+  opaque
+  flag_words(flags).filter(word => not is_style_flag(word))
+}
+
+pub spec fn has_style(wording: Wording, flags: [Text], style: Style) -> Bool {
+  opt_out = if style is :percent { "no-python-format" } else { "no-python-brace-format" }
+  style.is_used_by(wording) and not other_flags(flags).has(opt_out.bytes)
+}
+
+pub spec fn has_right_flags(wording: Wording, flags: [Text]) -> Bool {
+  opaque
+  flag_words(flags).has("python-format") == has_style(wording, flags, :percent)
+    and flag_words(flags).has("python-brace-format") == has_style(wording, flags, :brace)
+}
+
+pub spec fn has_faulty_form(wording: Wording, translation: Translation) -> Bool {
+  opaque
+  has_fault_in(wording, translation, :percent) or has_fault_in(wording, translation, :brace)
+}
+
+pub spec fn has_fault_in(wording: Wording, translation: Translation, style: Style) -> Bool {
+  has_style(wording, translation.flags, style)
+    and any form in translation.forms { form != "" and not faults.matches(style, wording, form) }
+}
+
+pub spec fn is_guarded(wording: Wording, translation: Translation) -> Bool {
+  has_right_flags(wording, translation.flags)
+    and (translation.needs_review or not has_faulty_form(wording, translation))
+}
+
+// Every entry in use has the flags of just its styles, and is marked for review if a form is
+// faulty.
+pub spec fn guards_placeholders(entries: Entries) -> Bool {
+  every key, entry in entries {
+    entry.is_retired or is_guarded(wording_of(key, entry), entry.translation)
   }
 }
 

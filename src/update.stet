@@ -29,10 +29,12 @@ pub fn plan(file: [u8], messages: Messages) -> Update {
 
   claim if succeeds and result.new_file is some(text) { may_replace(file, text) }
 
-  // Whether or not there's anything to write, the plural entries fit the header afterwards.
+  // Whether or not there's anything to write, the plural entries fit the header afterwards, the
+  // flags are right, and every entry in use with a faulty form is marked for review.
   claim if succeeds {
     saved = po_reader.read(result.new_file?.bytes else file)
     rules.fits_header(saved.entries, plural_count_of(saved))
+      and rules.guards_placeholders(saved.entries)
   }
 
   // Together these say that a second run has nothing to write.
@@ -81,6 +83,7 @@ spec fn is_settled(catalog: Catalog, messages: Messages) -> Bool {
     and header.plural_count(entry) succeeds
     and rules.is_up_to_date(catalog.entries, messages)
     and rules.fits_header(catalog.entries, plural_count_of(catalog))
+    and rules.guards_placeholders(catalog.entries)
 }
 
 fn updated(before: Catalog, messages: Messages) -> Catalog {
