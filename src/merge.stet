@@ -177,7 +177,6 @@ fn translation_for(
   }
 
   checked = fit_and_guard(wording, translation, plural_count)
-  proof stays_carried(key, entry, translation, checked, wording, plural_count)
   proof if key != wording.key {
     stays_carried(
       key,

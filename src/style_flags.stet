@@ -61,8 +61,6 @@ proof fn others_stay(flags: [Text], kept: [Text], style: Style) {
   require rules.flag_words(kept) == rules.flag_words(flags).filter(word => word != style.flag.bytes)
   claim rules.other_flags(kept) == rules.other_flags(flags)
 
-  unfold rules.other_flags(kept)
-  unfold rules.other_flags(flags)
   filter_twice(rules.flag_words(flags), style.flag)
 }
 
