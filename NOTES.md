@@ -1,6 +1,7 @@
 # Notes
 
 ## Open questions about the spec
+- **Should a catalog with no doubts always pass `msgfmt -c`?** The styles' flags turn on gettext's own format check, which is stricter than ours. It refuses a translator's `{key!r}` for `{key}`, and a partly translated plural of "%d days" for its blank form. The ticket's rules are followed, so those aren't marked.
 - **Is `%.f` a placeholder?** "An optional `.` with digits" is taken to need at least one digit. So a text with `%.f` is invalid in the percent style, though Python accepts it.
 - **Do a name's parentheses go with it when it's left out for pairing?** They're taken to, so "Hi %s" is a 100% match for "Hi %(username)s", as "Hi {}" is for "Hi {username}".
 
