@@ -1,9 +1,7 @@
 # Notes
 
 ## Open questions about the spec
-- **Should a catalog with no doubts always pass `msgfmt -c`?** The styles' flags turn on gettext's own format check, which is stricter than ours. It refuses a translator's `{key!r}` for `{key}`, and a partly translated plural of "%d days" for its blank form. The ticket's rules are followed, so those aren't marked.
-- **Is `%.f` a placeholder?** "An optional `.` with digits" is taken to need at least one digit. So a text with `%.f` is invalid in the percent style, though Python accepts it.
-- **Do a name's parentheses go with it when it's left out for pairing?** They're taken to, so "Hi %s" is a 100% match for "Hi %(username)s", as "Hi {}" is for "Hi {username}".
+None.
 
 ## Rules that must always hold
 1. No translation is ever lost, even when its message is retired or stops having a plural.
@@ -32,7 +30,7 @@
 **Pairing**
 - Only a message with no entry is paired, and only with a translated entry whose message isn't in the source. One entry may be the predecessor of several messages.
 - Wordings are compared by their singular text, ignoring case, and are paired if at least 70% of their characters match, in order. The closest wins. A tie goes to the same context, then exactly the same text, then a reviewed entry, then one that was still in use, and then the first.
-- Two texts are a 100% match if they're the same, ignoring case, once the names are left out of their placeholders. That's done in each style that a text is valid in, whatever its entry's flags say.
+- Two texts are a 100% match if they're the same, ignoring case, once the names are left out of their placeholders. That's done in each style that a text is valid in, whatever its entry's flags say. A name's parentheses go with it, so "Hi %s" is a 100% match for "Hi %(username)s".
 - The predecessor stays, retired. Its comments and flags are copied with its translation.
 - A change of context or plural counts as different wording.
 - `#|` shows the wording that the translation was made for, even after several rewordings with no review.
