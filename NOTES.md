@@ -1,7 +1,7 @@
 # Notes
 
 ## Open questions about the spec
-None.
+- **May `--prune` drop the only copy of a translation?** The ticket drops every replaced entry, since its translation "has been carried". But the copy may since have been rewritten or cleared, or have had a placeholder renamed. Dropping the original would then break SPEC.md's "No existing translation is lost", and rules 1 and 10, none of which the ticket lifts. So such an entry stays, and isn't listed as pruned. If it should go, those rules need an exception.
 
 ## Rules that must always hold
 1. No translation is ever lost, even when its message is retired or stops having a plural.
@@ -14,6 +14,8 @@ None.
 8. Fitting an entry to the header never loses or moves a form that has text.
 9. After a run, every entry in use with a faulty form is marked for review.
 10. Renaming changes only placeholders' names, in a copy that's marked for review. The predecessor keeps its translation exactly.
+11. Without `--prune`, no retired entry that anyone worked on is dropped. With it, only replaced ones are.
+12. Pruning changes nothing in an entry in use, not even its mark or its `#|`.
 
 ## Other rules
 **Source**
@@ -31,7 +33,7 @@ None.
 - Only a message with no entry is paired, and only with a translated entry whose message isn't in the source. One entry may be the predecessor of several messages.
 - Wordings are compared by their singular text, ignoring case, and are paired if at least 70% of their characters match, in order. The closest wins. A tie goes to the same context, then exactly the same text, then a reviewed entry, then one that was still in use, and then the first.
 - Two texts are a 100% match if they're the same, ignoring case, once the names are left out of their placeholders. That's done in each style that a text is valid in, whatever its entry's flags say. A name's parentheses go with it, so "Hi %s" is a 100% match for "Hi %(username)s".
-- The predecessor stays, retired. Its comments and flags are copied with its translation.
+- The predecessor stays, retired, until it's pruned. Its comments and flags are copied with its translation.
 - A change of context or plural counts as different wording.
 - `#|` shows the wording that the translation was made for, even after several rewordings with no review.
 
@@ -41,6 +43,11 @@ None.
 - Renaming compares the names that are written in the text and plural of the predecessor itself, and not in its `#|`. `{}` has no name written, so it's never renamed. Each style that both messages have is taken by itself, and a form that's invalid in it isn't renamed in it.
 - An entry whose own plural changed isn't renamed, since no copy would remain.
 - A retired entry isn't flagged, checked or renamed, and nor is a `# Unused plural form:`, even one that this run makes. A form beyond the header's number is treated like any other.
+
+**Pruning**
+- A replaced entry only goes if each of its forms with text, unused plural forms included, is in an entry in use that names it. The text has to be exactly the same, but may be any form or unused form of any such entry.
+- Pruning goes by the `#|` lines that the merge leaves. So one that's removed by a new mark for a misfit or a faulty form doesn't count, and nor does one on the header.
+- An entry with no translation and no comment is dropped by the merge, so it's never listed as pruned.
 
 **Catalogs**
 - A catalog is a gettext PO file. Its name ends with .po, and it's in UTF-8. One with two entries for a message is refused, even if one is retired, as msgfmt refuses it. So is one with a CR inside a comment, which could hide entries, or a backslash in a flag, which could hide `fuzzy`.
