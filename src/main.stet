@@ -25,6 +25,7 @@ data Options {
   keywords: OwnKeywords,            // another translation function, as in tr or tr:1c,2,3
   note_tag: Text = "Translators:",  // what a comment for translators begins with
   exclusions: List<Text>,           // source to leave out, as in a .gitignore file
+  prune: Bool,                      // drop the retired entries that have been replaced
   dry_run: Bool,                    // list the changes without saving them
 }
 
@@ -76,9 +77,10 @@ fn read_messages(options: Options) -> Messages {
   extraction.messages
 }
 
-fn plan_catalog(file: cli.File, messages: Messages) -> Plan {
+fn plan_catalog(file: cli.File, messages: Messages, prunes: Bool) -> Plan {
   claim if succeeds {
-    result.file.path() == file.path() and result.update == update.plan(result.contents, messages)
+    result.file.path() == file.path()
+      and result.update == update.plan(result.contents, messages, prunes)
   }
 
   name = file.text()
@@ -89,7 +91,7 @@ fn plan_catalog(file: cli.File, messages: Messages) -> Plan {
   }
 
   contents = io.read(file.path())
-  planned = update.plan(contents, messages) catch e {
+  planned = update.plan(contents, messages, prunes) catch e {
     fail match e {
       po_reader.Malformed { line, problem } => Failure {
         message: "{name}:{line}: {problem.message}",
@@ -107,7 +109,7 @@ fn plan_catalogs(options: Options) -> List<Plan> {
   for file in options.catalogs {
     // Projects often link one language's name to another's catalog.
     if plans.any(plan => is_same_catalog(plan.file.path(), file.path())) { continue }
-    plans.push(plan_catalog(file, messages))
+    plans.push(plan_catalog(file, messages, options.prune))
   }
 
   plans

@@ -4,14 +4,18 @@ import ./catalog { Entries, Entry, Wording }
 import ./faults
 import ./quoting { quote }
 
-type Status = new | doubtful | retired | restored
+type Status = new | doubtful | retired | restored | pruned
 
 data Item { status: Status, description: Text }
 
-// Returns a line of totals, and then a line for each message.
-pub fn describe(before: Entries, after: Entries) -> Text {
-  items = items_of(before, after)
-  totals = Status.all.map(status => "{items.count(item => item.status == status)} {status.name}")
+// Returns a line of totals, and then a line for each message. `after` is what the merge gave, and
+// `kept` is what pruning left of that, if the run prunes.
+pub fn describe(before: Entries, after: Entries, kept: Entries? = none) -> Text {
+  var items = items_of(before, after)
+  if kept is some(entries) { items.append(pruned_items(after, entries)) }
+
+  statuses = Status.all.filter(status => status is not :pruned or kept is not none)
+  totals = statuses.map(status => "{items.count(item => item.status == status)} {status.name}")
   var report = totals.join(", ") + "\n"
   for item in items.sorted_by(item => Int(item.status)) {
     report.add(
@@ -51,6 +55,17 @@ fn items_of(before: Entries, after: Entries) -> List<Item> {
     if entry.is_retired or after.get(key)?.is_retired == false { continue }
     description = describe_wording(Wording { key, plural: entry.message.plural })
     items.push(Item { status: :retired, description })
+  }
+
+  items
+}
+
+fn pruned_items(merged: Entries, kept: Entries) -> List<Item> {
+  var items = List<Item>()
+  for key, entry in merged {
+    if kept.has(key) { continue }
+    description = describe_wording(Wording { key, plural: entry.message.plural })
+    items.push(Item { status: :pruned, description })
   }
 
   items

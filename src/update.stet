@@ -1,9 +1,10 @@
 // Works out what one catalog's file should become.
-import ./catalog { Catalog, MessageKey, Messages, PluralCount }
+import ./catalog { Catalog, Entries, MessageKey, Messages, PluralCount }
 import ./header
 import ./merge { merge }
 import ./po_reader
 import ./po_writer
+import ./pruning
 import ./report
 import ./rules
 
@@ -13,7 +14,7 @@ pub data Update {
   report: Text,
 }
 
-pub fn plan(file: [u8], messages: Messages) -> Update {
+pub fn plan(file: [u8], messages: Messages, prunes: Bool) -> Update {
   claim if succeeds and result.new_file is some(text) {
     rules.is_faithful(
       po_reader.read(file),
@@ -47,10 +48,13 @@ pub fn plan(file: [u8], messages: Messages) -> Update {
   }
 
   before = po_reader.read(file)
-  after = updated(before, messages)
+  merged = updated(before, messages)
+  kept: Entries? = if prunes { pruning.prune(merged.entries) } else { none }
+  changes = report.describe(before.entries, merged.entries, kept)
+  after = Catalog { ..merged, entries: kept else merged.entries }
   new_file: Text? = if after == before { none } else { write_checked(after) }
   proof rules_hold_of_equal(before, messages, after, po_reader.read(new_file?.bytes else file))
-  Update { new_file, report: report.describe(before.entries, after.entries) }
+  Update { new_file, report: changes }
 }
 
 // What every save has to keep to, whichever messages it's for.
@@ -62,9 +66,9 @@ pub spec fn may_replace(old_file: [u8], new_file: [u8]) -> Bool {
 }
 
 // Running again on the text that was saved leaves the file byte for byte as it is.
-pub proof fn second_run_changes_nothing(file: [u8], messages: Messages) {
-  claim if plan(file, messages) returns first and first.new_file is some(text) {
-    if plan(text, messages) returns second { second.new_file is none }
+pub proof fn second_run_changes_nothing(file: [u8], messages: Messages, prunes: Bool) {
+  claim if plan(file, messages, prunes) returns first and first.new_file is some(text) {
+    if plan(text, messages, prunes) returns second { second.new_file is none }
   }
 }
 

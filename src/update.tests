@@ -34,8 +34,8 @@ test "over many releases, every translation is kept, and is only trusted where i
   for step in steps {
     match step {
       :release(calls) => {
-        file = plan(file, messages_of(calls)).new_file else file
-        expect plan(file, messages_of(calls)).new_file is none
+        file = plan(file, messages_of(calls), prunes: false).new_file else file
+        expect plan(file, messages_of(calls), prunes: false).new_file is none
       }
       :translate(choice) | :approve(choice) => {
         var edited = po_reader.read(file)
