@@ -44,8 +44,8 @@ Options is cli.Cli {
 data Failure { message: Text }
 
 // A catalog as it was read, and what it should become.
-type Plan { file: cli.File, contents: List<u8>, update: Update }
-  claim if @update.new_file is some(text) { update.may_replace(@contents, text) }
+type Plan { file: cli.File, contents: List<u8>, prunes: Bool, update: Update }
+  claim if @update.new_file is some(text) { update.may_replace(@contents, text, @prunes) }
 
 fn print_problem(message: Str) { Log.line("msgupdate: {system.unquoted_line(message)}") }
 
@@ -80,6 +80,7 @@ fn read_messages(options: Options) -> Messages {
 fn plan_catalog(file: cli.File, messages: Messages, prunes: Bool) -> Plan {
   claim if succeeds {
     result.file.path() == file.path()
+      and result.prunes == prunes
       and result.update == update.plan(result.contents, messages, prunes)
   }
 
@@ -100,10 +101,14 @@ fn plan_catalog(file: cli.File, messages: Messages, prunes: Bool) -> Plan {
     }
   }
 
-  Plan { file, contents, update: planned }
+  Plan { file, contents, prunes, update: planned }
 }
 
 fn plan_catalogs(options: Options) -> List<Plan> {
+  claim if succeeds {
+    every plan in result { plan.prunes == options.prune }
+  }
+
   messages = read_messages(options)
   var plans = List<Plan>()
   for file in options.catalogs {
@@ -128,7 +133,7 @@ fn save(plan: Plan) {
 
   io.update(plan.file.path(), current => {
     claim if succeeds {
-      current is some(was) and (result == was or update.may_replace(was, result))
+      current is some(was) and (result == was or update.may_replace(was, result, plan.prunes))
     }
 
     claim if succeeds { result == plan.replacement(current) }
@@ -150,6 +155,7 @@ fn Plan.replacement(self, current: [u8]?) -> List<u8>? {
 fn run(options: Options) -> u8 {
   claim if options.dry_run { save never called }
   claim before save(_) { plan_catalogs returned _ }
+  claim before save(plan) { plan.prunes == options.prune }
 
   // A failure is never hidden by an exit code of 0.
   claim if result == 0 { plan_catalogs returned _ and save never failed }

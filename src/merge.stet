@@ -14,7 +14,7 @@ const assumed_plural_count = 2
 // Returns the source's messages in their order, and then the retired entries in theirs.
 // `plural_count` is the header's, if it gives one.
 pub fn merge(before: Entries, messages: Messages, plural_count: PluralCount?) -> Entries {
-  claim rules.loses_nothing(before, result)
+  claim rules.loses_nothing(before, result, prunes: false)
   claim rules.marks_all_doubts(before, result)
   claim rules.leaves_the_rest(before, messages, result, plural_count)
   claim rules.retires_intact(before, result)

@@ -61,6 +61,8 @@ fn items_of(before: Entries, after: Entries) -> List<Item> {
 }
 
 fn pruned_items(merged: Entries, kept: Entries) -> List<Item> {
+  claim result.size == merged.entry_list().count(was => not kept.has(was.key))
+
   var items = List<Item>()
   for key, entry in merged {
     if kept.has(key) { continue }

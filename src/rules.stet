@@ -1,6 +1,6 @@
-// The rules of NOTES.md, as merge.stet's claims use them. They call none of the code that they
-// judge. Those about placeholders build on `is_used_by`, `matches` and `renamed_copy`, which are
-// checked in their own modules.
+// The rules of NOTES.md, as the other modules' claims use them. They call none of the code that
+// they judge. Those about placeholders build on `is_used_by`, `matches` and `renamed_copy`, which
+// are checked in their own modules.
 import ./catalog {
   Catalog, Entries, Entry, Message, MessageKey, Messages, PluralCount, Translation, Wording,
 }
@@ -47,13 +47,73 @@ spec fn keeps_forms(was: Translation, now: Translation, plural: Text?) -> Bool {
     and now.unused_forms == was.unused_forms + was.forms[kept..].filter(form => form != "")
 }
 
-// No translation is lost, and each stays under the message that it was for.
-pub spec fn loses_nothing(before: Entries, after: Entries) -> Bool {
+// No translation is lost. Each stays under the message that it was for, unless the run prunes and
+// it's in the entries that replaced that message.
+pub spec fn loses_nothing(before: Entries, after: Entries, prunes: Bool) -> Bool {
   every key, was in before {
     is_untouched(was.translation)
       or (after.get(key) is some(now)
         and keeps_work(was.translation, now.translation, now.message.plural))
+      or (prunes and not after.has(key) and is_redundant(key, was, after))
   }
+}
+
+pub spec fn has_form(translation: Translation, form: Text) -> Bool {
+  translation.forms.has(form) or translation.unused_forms.has(form)
+}
+
+// `entry` is in use, and names this wording after `#|`.
+pub spec fn replaces(entry: Entry, wording: Wording) -> Bool {
+  not entry.is_retired and entry.translation.made_for == wording
+}
+
+pub spec fn is_replaced(wording: Wording, entries: Entries) -> Bool {
+  any _, entry in entries { replaces(entry, wording) }
+}
+
+pub spec fn has_copy(wording: Wording, form: Text, entries: Entries) -> Bool {
+  any _, entry in entries {
+    replaces(entry, wording) and has_form(entry.translation, form)
+  }
+}
+
+// The entry `was` has been replaced, by entries that have all of its translation.
+pub spec fn is_redundant(key: MessageKey, was: Entry, entries: Entries) -> Bool {
+  opaque
+  is_replaced(wording_of(key, was), entries) and every form: Text {
+    if form != "" and has_form(was.translation, form) {
+      has_copy(wording_of(key, was), form, entries)
+    }
+  }
+}
+
+// Only the entries in use decide what's redundant.
+pub proof fn same_are_redundant(first: Entries, second: Entries) {
+  require every key, entry in first { entry.is_retired or second.get(key) == entry }
+  require every key, entry in second { entry.is_retired or first.get(key) == entry }
+  claim every key: MessageKey, was: Entry {
+    is_redundant(key, was, first) == is_redundant(key, was, second)
+  }
+
+  prove every wording: Wording { is_replaced(wording, first) == is_replaced(wording, second) }
+  prove every wording: Wording, form: Text {
+    has_copy(wording, form, first) == has_copy(wording, form, second)
+  }
+}
+
+// Just the retired entries that are redundant have gone, and nothing else has changed.
+pub spec fn is_pruned_from(merged: Entries, kept: Entries) -> Bool {
+  every key: MessageKey {
+    if merged.get(key) is some(was) and was.is_retired and is_redundant(key, was, merged) {
+      not kept.has(key)
+    } else {
+      kept.get(key) == merged.get(key)
+    }
+  }
+}
+
+pub spec fn has_nothing_to_prune(entries: Entries) -> Bool {
+  every key, entry in entries { not (entry.is_retired and is_redundant(key, entry, entries)) }
 }
 
 // A translation that isn't marked for review was already there, unmarked, for the very same
@@ -305,8 +365,9 @@ pub spec fn is_faithful(
   messages: Messages,
   after: Catalog,
   count: PluralCount?,
+  prunes: Bool,
 ) -> Bool {
-  loses_nothing(before.entries, after.entries)
+  loses_nothing(before.entries, after.entries, prunes)
     and marks_all_doubts(before.entries, after.entries)
     and leaves_the_rest(before.entries, messages, after.entries, count)
     and invents_nothing(before.entries, messages, after.entries, count)

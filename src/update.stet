@@ -21,6 +21,7 @@ pub fn plan(file: [u8], messages: Messages, prunes: Bool) -> Update {
       messages,
       po_reader.read(text),
       plural_count_of(po_reader.read(text)),
+      prunes,
     ) and rules.is_up_to_date(po_reader.read(text).entries, messages)
   }
 
@@ -28,7 +29,14 @@ pub fn plan(file: [u8], messages: Messages, prunes: Bool) -> Update {
     rules.is_up_to_date(po_reader.read(file).entries, messages)
   }
 
-  claim if succeeds and result.new_file is some(text) { may_replace(file, text) }
+  claim if succeeds and result.new_file is some(text) { may_replace(file, text, prunes) }
+
+  // Pruning only drops entries from what the run would have saved anyway.
+  claim if succeeds {
+    usual = updated(po_reader.read(file), messages).entries
+    saved = po_reader.read(result.new_file?.bytes else file).entries
+    if prunes { rules.is_pruned_from(usual, saved) } else { saved == usual }
+  }
 
   // Whether or not there's anything to write, the plural entries fit the header afterwards, the
   // flags are right, and every entry in use with a faulty form is marked for review.
@@ -40,10 +48,10 @@ pub fn plan(file: [u8], messages: Messages, prunes: Bool) -> Update {
 
   // Together these say that a second run has nothing to write.
   claim if succeeds {
-    is_settled(po_reader.read(result.new_file?.bytes else file), messages)
+    is_settled(po_reader.read(result.new_file?.bytes else file), messages, prunes)
   }
 
-  claim if po_reader.read(file) returns catalog and is_settled(catalog, messages) {
+  claim if po_reader.read(file) returns catalog and is_settled(catalog, messages, prunes) {
     succeeds and result.new_file is none
   }
 
@@ -51,17 +59,25 @@ pub fn plan(file: [u8], messages: Messages, prunes: Bool) -> Update {
   merged = updated(before, messages)
   kept: Entries? = if prunes { pruning.prune(merged.entries) } else { none }
   changes = report.describe(before.entries, merged.entries, kept)
+  spec unpruned = merged
   after = Catalog { ..merged, entries: kept else merged.entries }
+  proof if prunes { rules_hold_after_pruning(before, messages, unpruned, after) }
   new_file: Text? = if after == before { none } else { write_checked(after) }
-  proof rules_hold_of_equal(before, messages, after, po_reader.read(new_file?.bytes else file))
+  proof rules_hold_of_equal(
+    before,
+    messages,
+    after,
+    po_reader.read(new_file?.bytes else file),
+    prunes,
+  )
   Update { new_file, report: changes }
 }
 
 // What every save has to keep to, whichever messages it's for.
-pub spec fn may_replace(old_file: [u8], new_file: [u8]) -> Bool {
+pub spec fn may_replace(old_file: [u8], new_file: [u8], prunes: Bool) -> Bool {
   po_reader.read(old_file) returns before
     and po_reader.read(new_file) returns after
-    and rules.loses_nothing(before.entries, after.entries)
+    and rules.loses_nothing(before.entries, after.entries, prunes)
     and rules.marks_all_doubts(before.entries, after.entries)
 }
 
@@ -81,23 +97,24 @@ spec fn plural_count_of(catalog: Catalog) -> PluralCount? {
 }
 
 // A catalog that an update accepts, and has nothing to change in.
-spec fn is_settled(catalog: Catalog, messages: Messages) -> Bool {
+spec fn is_settled(catalog: Catalog, messages: Messages, prunes: Bool) -> Bool {
   catalog.header is some(entry)
     and header.says_utf8(entry)
     and header.plural_count(entry) succeeds
     and rules.is_up_to_date(catalog.entries, messages)
     and rules.fits_header(catalog.entries, plural_count_of(catalog))
     and rules.guards_placeholders(catalog.entries)
+    and (if prunes { rules.has_nothing_to_prune(catalog.entries) })
 }
 
 fn updated(before: Catalog, messages: Messages) -> Catalog {
   claim if succeeds {
-    rules.is_faithful(before, messages, result, plural_count_of(result))
+    rules.is_faithful(before, messages, result, plural_count_of(result), prunes: false)
   }
 
   claim if succeeds { rules.is_up_to_date(result.entries, messages) }
-  claim if succeeds { is_settled(result, messages) }
-  claim if is_settled(before, messages) { succeeds and result == before }
+  claim if succeeds { is_settled(result, messages, prunes: false) }
+  claim if is_settled(before, messages, prunes: false) { succeeds and result == before }
 
   new_header = header.declaring_utf8(before.header)
   entries = merge(before.entries, messages, header.plural_count(new_header))
@@ -114,13 +131,39 @@ fn write_checked(catalog: Catalog) -> Text {
   file
 }
 
+proof fn rules_hold_after_pruning(
+  before: Catalog,
+  messages: Messages,
+  merged: Catalog,
+  pruned: Catalog,
+) {
+  require pruned.header == merged.header, pruned.closing_comments == merged.closing_comments
+  require rules.is_pruned_from(merged.entries, pruned.entries)
+  require rules.is_faithful(before, messages, merged, plural_count_of(merged), prunes: false),
+    is_settled(merged, messages, prunes: false)
+  claim rules.is_faithful(before, messages, pruned, plural_count_of(pruned), prunes: true)
+  claim is_settled(pruned, messages, prunes: true)
+  claim if merged == before and is_settled(before, messages, prunes: true) { pruned == before }
+
+  rules.same_are_redundant(merged.entries, pruned.entries)
+  if merged == before { rules.same_are_redundant(merged.entries, before.entries) }
+}
+
 // Equal catalogs may have their entries in different orders, which no rule depends on.
-proof fn rules_hold_of_equal(before: Catalog, messages: Messages, after: Catalog, equal: Catalog) {
+proof fn rules_hold_of_equal(
+  before: Catalog,
+  messages: Messages,
+  after: Catalog,
+  equal: Catalog,
+  prunes: Bool,
+) {
   require equal == after
-  require rules.is_faithful(before, messages, after, plural_count_of(after)),
-    is_settled(after, messages)
-  claim rules.is_faithful(before, messages, equal, plural_count_of(equal))
-    and is_settled(equal, messages)
+  require rules.is_faithful(before, messages, after, plural_count_of(after), prunes),
+    is_settled(after, messages, prunes)
+  claim rules.is_faithful(before, messages, equal, plural_count_of(equal), prunes)
+    and is_settled(equal, messages, prunes)
 
   prove every key: MessageKey { equal.entries.get(key) == after.entries.get(key) }
+
+  rules.same_are_redundant(after.entries, equal.entries)
 }
