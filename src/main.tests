@@ -199,6 +199,21 @@ test "two runs at once act as if one ran after the other" with scenarios {
   with_project(() => check_concurrent("app fr.po", "next fr.po", busy: ["changed"]))
 }
 
+test "whatever fails, a catalog is merged and pruned or else left as it was" with scenarios {
+  with_project(() => {
+    write_file("reworded/main.py", "_('Open…')")
+    expect run_command("--prune -n reworded fr.po").stdout.contains(", 1 pruned")
+    check_all_or_nothing("--prune reworded fr.po")
+  })
+}
+
+test "a run that prunes and another at once act as if one ran after the other" with scenarios {
+  with_project(() => {
+    write_file("reworded/main.py", "_('Open…')")
+    check_concurrent("--prune reworded fr.po", "app fr.po", busy: ["changed"])
+  })
+}
+
 test "a translator's save during a run isn't overwritten"
     with Env = FakeEnv.new(), Fs, Disk, FileInfo, FileControl = FakeDisk.new() {
   Env.arguments = ["app", "fr.po"]

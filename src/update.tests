@@ -10,7 +10,12 @@ table Phrase | id: Str {
 
 type Plural = singular | files | things
 data Use { phrase: Phrase, has_context: Bool, plural: Plural }
-type Step = release(List<Use>) | translate(entry: u8) | approve(entry: u8)
+
+type Step =
+  | release(calls: List<Use>, prunes: Bool)
+  | translate(entry: u8)
+  | rewrite(entry: u8)
+  | approve(entry: u8)
 
 fn messages_of(calls: [Use]) -> Messages {
   Map.of(
@@ -26,18 +31,35 @@ fn messages_of(calls: [Use]) -> Messages {
   )
 }
 
+// A run that prunes differs from the usual one only in the retired entries that it lists as pruned.
+fn check_pruning(file: Str, messages: Messages) {
+  usual = plan(file, messages, prunes: false)
+  pruned = plan(file, messages, prunes: true)
+  merged = po_reader.read(usual.new_file else file).entries
+  kept = po_reader.read(pruned.new_file else file).entries
+  expect kept.entry_list()
+    == merged.entry_list().filter(was => not was.value.is_retired or kept.has(was.key))
+
+  lines = pruned.report.lines()
+  dropped = merged.size - kept.size
+  expect lines[lines.size - dropped..].all(line => line.starts_with("  pruned "))
+  expect lines[0] == "{usual.report.lines()[0]}, {dropped} pruned"
+  expect lines[1..lines.size - dropped] == usual.report.lines()[1..]
+}
+
 test "over many releases, every translation is kept, and is only trusted where it was approved" (
   steps: List<Step>,
 ) {
   var file = "msgid \"\"\nmsgstr \"Plural-Forms: nplurals=3;\""
   var written = List<Text>(), approved = Set<(MessageKey, Text?, List<Text>)>()
-  for step in steps {
+  for index, step in steps {
     match step {
-      :release(calls) => {
-        file = plan(file, messages_of(calls), prunes: false).new_file else file
-        expect plan(file, messages_of(calls), prunes: false).new_file is none
+      :release(calls, prunes) => {
+        if prunes { check_pruning(file, messages_of(calls)) }
+        file = plan(file, messages_of(calls), prunes).new_file else file
+        expect plan(file, messages_of(calls), prunes).new_file is none
       }
-      :translate(choice) | :approve(choice) => {
+      :translate(choice) | :rewrite(choice) | :approve(choice) => {
         var edited = po_reader.read(file)
         keys = edited.entries.keys()
         if keys.is_empty() { continue }
@@ -45,8 +67,8 @@ test "over many releases, every translation is kept, and is only trusted where i
         key = keys[Int(choice) % keys.size]
         edit entry = edited.entries.get(key) else panic("it's one of the keys")
         for edit form in entry.translation.forms {
-          if step is :translate(_) and form.is_empty() {
-            form = "<text {written.size}>"
+          if step is :rewrite(_) or (step is :translate(_) and form.is_empty()) {
+            form = "<text {index}.{written.size}>"
             written.push(form)
           }
         }
@@ -54,6 +76,9 @@ test "over many releases, every translation is kept, and is only trusted where i
         entry.translation.needs_review = false
         approved.add((key, entry.message.plural, entry.translation.forms))
         file = po_writer.write(edited)
+
+        // Only a translator may get rid of a text, by writing over its last copy.
+        if step is :rewrite(_) { written.retain(text => file.contains(text)) }
       }
     }
 

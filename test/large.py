@@ -37,6 +37,18 @@ for contents in updated:
 subprocess.run(command, check=True, capture_output=True)
 assert [catalog.read_text() for catalog in catalogs] == updated
 
+# Pruning drops just the predecessors, which are all that's retired.
+report = subprocess.run([*command, "--prune"], check=True, capture_output=True, text=True).stdout
+assert report.count(f": 0 new, {reworded} doubtful, 0 retired, 0 restored, {reworded} pruned\n") == LANGUAGES
+listed = [line for line in report.splitlines() if line.startswith("  pruned ")]
+assert listed == [f'  pruned    "{text}"' for text in before[::10]] * LANGUAGES
+
+pruned = [contents[: contents.index("\n#~ ")] for contents in updated]
+assert [catalog.read_text() for catalog in catalogs] == pruned
+
+subprocess.run([*command, "--prune"], check=True, capture_output=True)
+assert [catalog.read_text() for catalog in catalogs] == pruned
+
 # One message with very many placeholders, of which one is renamed.
 holes = " ".join(f"{{n{n}}} %(n{n})s" for n in range(50_000))
 Path("long").mkdir()
