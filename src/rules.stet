@@ -94,11 +94,6 @@ pub proof fn same_are_redundant(first: Entries, second: Entries) {
   claim every key: MessageKey, was: Entry {
     is_redundant(key, was, first) == is_redundant(key, was, second)
   }
-
-  prove every wording: Wording { is_replaced(wording, first) == is_replaced(wording, second) }
-  prove every wording: Wording, form: Text {
-    has_copy(wording, form, first) == has_copy(wording, form, second)
-  }
 }
 
 // Just the retired entries that are redundant have gone, and nothing else has changed.
