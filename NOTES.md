@@ -1,7 +1,7 @@
 # Notes
 
 ## Open questions about the spec
-- **May `--prune` drop the only copy of a translation?** The ticket drops every replaced entry, since its translation "has been carried". But the copy may since have been rewritten or cleared, or have had a placeholder renamed. Dropping the original would then break SPEC.md's "No existing translation is lost", and rules 1 and 10, none of which the ticket lifts. So such an entry stays, and isn't listed as pruned. If it should go, those rules need an exception.
+None.
 
 ## Rules that must always hold
 1. No translation is ever lost, even when its message is retired or stops having a plural.
