@@ -932,3 +932,38 @@ test "a #| that the merge removes prunes nothing" with scenarios {
     expect run_command("--prune own fr.po") == CommandResult { stdout }
   })
 }
+
+test "a plural that's only partly translated is listed on every run" with scenarios {
+  source = counting(["page", "user", "color", "catalog", "song", "day", "file"]) + `_("Photo")`
+  reviewed = "#| msgid \"%d colour\"\n#| msgid_plural \"%d colours\"\n"
+  doubtful = "#, fuzzy\n#| msgid \"%d catalogue\"\n#| msgid_plural \"%d catalogues\"\n"
+  before = polish_header
+    + counted("page", ["%d strona", "%d strony", ""])
+    + counted("user", ["", "", ""])
+    + counted("color", ["", "%d kolory", "%d kolorów"], reviewed)
+    + counted("catalog", ["%d katalog", "", "%d katalogów"], doubtful)
+    + counted("song", ["%d utwór", "%s utwory", ""])
+    + counted("file", ["%d plik", "%d pliki", "%d plików"])
+    + "\n# Unused plural form: \"Zdjęcia\"\nmsgid \"Photo\"\nmsgstr \"\"\n"
+    + counted("day", ["%d dzień", "%d dni", ""], mark: "#~ ")
+  report = """
+    0 new, 5 doubtful, 0 retired, 0 restored
+      doubtful  "%d page" / "%d pages"
+      doubtful  "%d color" / "%d colors"
+      doubtful  "%d catalog" / "%d catalogs" (was "%d catalogue" / "%d catalogues")
+      doubtful  "%d song" / "%d songs" [placeholders]
+      doubtful  "%d day" / "%d days"
+    """
+  with_project(() => expect_report(source, before, report))
+}
+
+test "a blank form needs review without Plural-Forms too" with scenarios {
+  before = "msgid \"\"\nmsgstr \"Content-Type: text/plain\\nLanguage: de\\n\"\n"
+    + counted("page", ["%d Seite", ""])
+    + counted("day", ["%d Tag", "%d Tage"])
+  report = """
+    0 new, 1 doubtful, 0 retired, 0 restored
+      doubtful  "%d page" / "%d pages"
+    """
+  with_project(() => expect_report(counting(["page", "day"]), before, report))
+}

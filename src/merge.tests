@@ -188,6 +188,13 @@ test "a faulty form is marked again if its mark is removed, until it's mended" {
   expect merged(mended, ["Quit %s"]) == mended
 }
 
+test "a blank form is marked again if its mark is removed, until it's filled in" {
+  unmarked = plural_file.replace("plików", "")
+  expect merged("#| msgid 'File'\n{unmarked}", ["file/files"]) == "#, fuzzy\n{unmarked}"
+  expect merged(plural_file, ["file/files"]) == plural_file
+  expect not merged(unmarked, []).contains("fuzzy")
+}
+
 test "an unused plural form isn't checked" {
   entry = "# Unused plural form: '%d'\n#, python-format\nmsgid '%s'\nmsgstr '%s.'"
   expect merged(entry, ["%s"]) == entry
