@@ -287,6 +287,17 @@ pub spec fn fits(translation: Translation, plural: Text?, count: PluralCount?) -
   }
 }
 
+// An application shows the forms of an entry that's in use, has text and isn't marked for review.
+// Whichever of them it asks for, it never gets an empty text.
+pub spec fn shows_no_blank_form(entries: Entries) -> Bool {
+  every _, entry in entries {
+    entry.is_retired
+      or entry.translation.needs_review
+      or is_blank(entry.translation)
+      or every form in entry.translation.forms { form != "" }
+  }
+}
+
 // The flags as gettext reads them, for which a space ends one too.
 pub spec fn flag_words(flags: [Text]) -> [[u8]] { flags.flat_map(flag => flag.bytes.parts(' ')) }
 

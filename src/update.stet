@@ -46,6 +46,10 @@ pub fn plan(file: [u8], messages: Messages, prunes: Bool) -> Update {
       and rules.guards_placeholders(saved.entries)
   }
 
+  claim if succeeds {
+    rules.shows_no_blank_form(po_reader.read(result.new_file?.bytes else file).entries)
+  }
+
   // Together these say that a second run has nothing to write.
   claim if succeeds {
     is_settled(po_reader.read(result.new_file?.bytes else file), messages, prunes)
