@@ -16,6 +16,7 @@ None.
 10. Renaming changes only placeholders' names, in a copy that's marked for review. The predecessor keeps its translation exactly.
 11. Without `--prune`, no retired entry that anyone worked on is dropped. With it, only replaced ones are.
 12. Pruning changes nothing in an entry in use, not even its mark or its `#|`.
+13. After a run, every entry in use that's only partly translated is marked for review.
 
 ## Other rules
 **Source**
@@ -39,14 +40,14 @@ None.
 
 **Placeholders**
 - Every entry in use, even a blank one, has `python-format` and `python-brace-format` just if it has those styles. Stale ones go, and missing ones are added last, in that order. That alone neither marks nor lists an entry.
-- Marking an entry for a faulty form adds no `#|`, and removes an old one if it's the only reason for the mark.
+- Marking an entry for a faulty form, or for a blank one beside text, adds no `#|`, and removes an old one if it's the only reason for the mark.
 - Renaming compares the names that are written in the text and plural of the predecessor itself, and not in its `#|`. `{}` has no name written, so it's never renamed. Each style that both messages have is taken by itself, and a form that's invalid in it isn't renamed in it.
 - An entry whose own plural changed isn't renamed, since no copy would remain.
 - A retired entry isn't flagged, checked or renamed, and nor is a `# Unused plural form:`, even one that this run makes. A form beyond the header's number is treated like any other.
 
 **Pruning**
 - A replaced entry only goes if each of its forms with text, unused plural forms included, is in an entry in use that names it. The text has to be exactly the same, but may be any form or unused form of any such entry.
-- Pruning goes by the `#|` lines that the merge leaves. So one that's removed by a new mark for a misfit or a faulty form doesn't count, and nor does one on the header.
+- Pruning goes by the `#|` lines that the merge leaves. So one that's removed by a new mark for a misfit, or for a faulty or blank form, doesn't count, and nor does one on the header.
 - An entry with no translation and no comment is dropped by the merge, so it's never listed as pruned.
 
 **Catalogs**

@@ -42,6 +42,8 @@ pub type PluralCount = Int where 1 <= it <= 255
 
 pub fn Translation.has_text(self) -> Bool { @forms.any(form => not form.is_empty()) }
 
+pub fn Translation.is_partial(self) -> Bool { @has_text() and @forms.any(form => form.is_empty()) }
+
 // Whether a translator has written anything here.
 pub fn Translation.has_work(self) -> Bool {
   @has_text() or not @unused_forms.is_empty() or not @comments.is_empty()

@@ -272,10 +272,11 @@ test "an entry with too few plural forms gets blank ones, and needs review if it
   after = polish_header
     + counted("page", ["%d strona", "%d strony", ""], "#: m.py:1\n#, fuzzy, python-format\n")
     + counted("user", ["", "", ""], "#: m.py:2\n#, python-format\n")
-    + counted("day", ["%d dzień", "%d dni", ""], "#: m.py:3\n#, python-format\n")
+    + counted("day", ["%d dzień", "%d dni", ""], "#: m.py:3\n#, fuzzy, python-format\n")
   stdout = """
-    pl.po: 0 new, 1 doubtful, 0 retired, 0 restored
+    pl.po: 0 new, 2 doubtful, 0 retired, 0 restored
       doubtful  "%d page" / "%d pages"
+      doubtful  "%d day" / "%d days"
 
     """
   with_project(() => {
@@ -547,7 +548,8 @@ test "a plural's forms may use the placeholders of both texts" with scenarios {
     msgstr[2] "\{n} kotów"
     """
   report = """
-    0 new, 2 doubtful, 0 retired, 0 restored
+    0 new, 3 doubtful, 0 retired, 0 restored
+      doubtful  "One file" / "%(n)d files"
       doubtful  "%d page" / "%d pages" [placeholders]
       doubtful  "\{n} user" / "\{n} users" [placeholders]
     """

@@ -38,10 +38,10 @@ pub fn merge(before: Entries, messages: Messages, plural_count: PluralCount?) ->
   // Together these say that a second merge changes nothing.
   claim rules.is_up_to_date(result, messages)
   claim rules.fits_header(result, plural_count)
-  claim rules.guards_placeholders(result)
+  claim rules.guards_forms(result)
   claim if rules.is_up_to_date(before, messages)
       and rules.fits_header(before, plural_count)
-      and rules.guards_placeholders(before) {
+      and rules.guards_forms(before) {
     result == before
   }
 
@@ -163,8 +163,7 @@ fn translation_for(
   claim rules.is_guarded(wording, result)
 
   form_count = if wording.plural is none { 1 } else { plural_count else assumed_plural_count }
-  key = origin
-    else return guard_placeholders(wording, Translation { forms: List.filled(form_count, "") })
+  key = origin else return guard_forms(wording, Translation { forms: List.filled(form_count, "") })
 
   entry = before[key]
   translation = if wording == (Wording { key, plural: entry.message.plural }) {
@@ -217,10 +216,10 @@ fn fit_and_guard(
   claim if rules.is_blank(translation) { rules.is_blank(result) }
 
   if wording.plural is not none and plural_count is some(count) {
-    return guard_placeholders(wording, fit(translation, count))
+    return guard_forms(wording, fit(translation, count))
   }
 
-  guard_placeholders(wording, translation)
+  guard_forms(wording, translation)
 }
 
 // Returns a plural translation with the header's number of forms, or as near as its text allows.
@@ -247,10 +246,10 @@ fn fit(translation: Translation, count: PluralCount) -> Translation {
 }
 
 // Returns the translation of an entry in use, with the flags for its styles and a mark for any
-// faulty form.
-fn guard_placeholders(wording: Wording, take translation: Translation) -> Translation {
+// faulty form, or for a blank one beside text.
+fn guard_forms(wording: Wording, take translation: Translation) -> Translation {
   spec was = old translation
-  claim if rules.has_faulty_form(wording, was) and not was.needs_review {
+  claim if rules.could_crash(wording, was) and not was.needs_review {
     not rules.is_blank(was)
       and result == Translation { ..was, flags: result.flags, needs_review: true, made_for: none }
   } else {
@@ -262,7 +261,10 @@ fn guard_placeholders(wording: Wording, take translation: Translation) -> Transl
   claim rules.is_guarded(wording, result)
 
   translation.flags = style_flags.updated(wording, translation.flags)
-  if faults.has_faulty_form(wording, translation) { mark_for_review(edit translation) }
+  if translation.is_partial() or faults.has_faulty_form(wording, translation) {
+    mark_for_review(edit translation)
+  }
+
   translation
 }
 

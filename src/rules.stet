@@ -125,7 +125,7 @@ pub spec fn marks_all_doubts(before: Entries, after: Entries) -> Bool {
 }
 
 // A message whose wording is the same keeps its translation, apart from fitting it to the header
-// and guarding its placeholders.
+// and guarding its forms.
 pub spec fn leaves_the_rest(
   before: Entries,
   messages: Messages,
@@ -146,8 +146,8 @@ pub spec fn leaves_the_rest(
 }
 
 // A translation stays as it is, so that no review is wasted, unless it has the wrong number of
-// forms or a faulty one. Then any text needs review, and a new mark names no earlier wording. Its
-// flags only change if they're wrong, and that's no reason for a mark.
+// forms, or a faulty or blank one. Then any text needs review, and a new mark names no earlier
+// wording. Its flags only change if they're wrong, and that's no reason for a mark.
 pub spec fn is_only_checked(
   was: Translation,
   now: Translation,
@@ -156,7 +156,7 @@ pub spec fn is_only_checked(
 ) -> Bool {
   is_misfit = wording.plural is not none and count is some(wanted) and was.forms.size != wanted
   is_newly_marked =
-    not was.needs_review and not is_blank(was) and (is_misfit or has_faulty_form(wording, was))
+    not was.needs_review and not is_blank(was) and (is_misfit or could_crash(wording, was))
   keeps_work(was, now, wording.plural)
     and (is_misfit or (now.forms == was.forms and now.unused_forms == was.unused_forms))
     and (if has_right_flags(wording, was.flags) { now.flags == was.flags })
@@ -331,14 +331,19 @@ pub spec fn has_fault_in(wording: Wording, translation: Translation, style: Styl
     and any form in translation.forms { form != "" and not faults.matches(style, wording, form) }
 }
 
-pub spec fn is_guarded(wording: Wording, translation: Translation) -> Bool {
-  has_right_flags(wording, translation.flags)
-    and (translation.needs_review or not has_faulty_form(wording, translation))
+// A form is faulty, or is blank though another has text.
+pub spec fn could_crash(wording: Wording, translation: Translation) -> Bool {
+  has_faulty_form(wording, translation) or (translation.forms.has("") and not is_blank(translation))
 }
 
-// Every entry in use has the flags of just its styles, and is marked for review if a form is
-// faulty.
-pub spec fn guards_placeholders(entries: Entries) -> Bool {
+pub spec fn is_guarded(wording: Wording, translation: Translation) -> Bool {
+  has_right_flags(wording, translation.flags)
+    and (translation.needs_review or not could_crash(wording, translation))
+}
+
+// Every entry in use has the flags of just its styles, and is marked for review if it could
+// crash the application.
+pub spec fn guards_forms(entries: Entries) -> Bool {
   every key, entry in entries {
     entry.is_retired or is_guarded(wording_of(key, entry), entry.translation)
   }

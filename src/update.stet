@@ -39,11 +39,10 @@ pub fn plan(file: [u8], messages: Messages, prunes: Bool) -> Update {
   }
 
   // Whether or not there's anything to write, the plural entries fit the header afterwards, the
-  // flags are right, and every entry in use with a faulty form is marked for review.
+  // flags are right, and every entry in use that could crash the application is marked for review.
   claim if succeeds {
     saved = po_reader.read(result.new_file?.bytes else file)
-    rules.fits_header(saved.entries, plural_count_of(saved))
-      and rules.guards_placeholders(saved.entries)
+    rules.fits_header(saved.entries, plural_count_of(saved)) and rules.guards_forms(saved.entries)
   }
 
   claim if succeeds {
@@ -107,7 +106,7 @@ spec fn is_settled(catalog: Catalog, messages: Messages, prunes: Bool) -> Bool {
     and header.plural_count(entry) succeeds
     and rules.is_up_to_date(catalog.entries, messages)
     and rules.fits_header(catalog.entries, plural_count_of(catalog))
-    and rules.guards_placeholders(catalog.entries)
+    and rules.guards_forms(catalog.entries)
     and (if prunes { rules.has_nothing_to_prune(catalog.entries) })
 }
 

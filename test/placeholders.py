@@ -96,7 +96,10 @@ def any_case(rng):
     old_texts = variants(prefix)
     flags = [flag for flag in [BRACE, PERCENT, "no-wrap", f"no-{PERCENT}", f"no-{BRACE}"] if rng.random() < 0.1]
     with_new_name = [re.sub("(?<=[({])[a0]", "user", text) for text in old_texts]
-    return old_texts, rng.choice([old_texts, with_new_name, variants(prefix)]), variants(""), flags
+    forms = variants("")
+    if count == 2 and rng.random() < 0.25:
+        forms[rng.randrange(2)] = ""
+    return old_texts, rng.choice([old_texts, with_new_name, variants(prefix)]), forms, flags
 
 
 rng = random.Random(1)
@@ -123,13 +126,14 @@ for case in cases:
         for style in set(styles) & set(styles_of(old_texts, old_flags)):
             forms = [renamed(style, old_texts, texts, form) for form in forms]
 
-    has_fault = any(is_faulty(style, texts, form) for style in styles for form in forms)
-    is_marked = has_fault or texts != old_texts
+    has_fault = any(is_faulty(style, texts, form) for style in styles for form in forms if form)
+    is_marked = has_fault or "" in forms or texts != old_texts
     flags = [flag for flag in old_flags if flag in styles or flag not in STYLES]
     flags += [style for style in styles if style not in flags]
     assert entry(texts, forms, ["fuzzy"] * is_marked + flags) in entries, case
     assert (texts[0] in listed) == has_fault, case
     seen.update(renamed=forms != old_forms, faulty=has_fault, trusted=bool(styles) and not is_marked)
+    seen.update(only_partial="" in forms and not has_fault and texts == old_texts)
 
     # Whatever values the message can be formatted with, so can a translation that will be shown.
     for style in [] if is_marked else styles:
