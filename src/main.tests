@@ -969,3 +969,21 @@ test "a blank form needs review without Plural-Forms too" with scenarios {
     """
   with_project(() => expect_report(counting(["page", "day"]), before, report))
 }
+
+test "a header isn't changed if the next field has run into its Content-Type" with scenarios {
+  (content_type, next_field) = each(
+    ("text/plain", "Plural-Forms: nplurals=3; plural=n==1?0:n<5?1:2;"),
+    ("text/plain; charset=CHARSET; ", "Language: pl"),
+  )
+  before = "msgid \"\"\nmsgstr \"\"\n\"Content-Type: {content_type}\"\n\"{next_field}\\n\"\n"
+    + counted("file", ["%d plik", "%d pliki", "%d plikow"])
+  problem = `the header's Content-Type has a second colon, so a \n may be missing after it`
+  with_project(() => {
+    write_file("own/m.py", counting(["file"]))
+    write_file("de.po", "")
+    write_file("pl.po", before)
+    expect run_command("own de.po pl.po")
+      == CommandResult { exit_code: 1, stderr: "msgupdate: pl.po: {problem}\n" }
+    expect read_file("de.po") == "" and read_file("pl.po") == before
+  })
+}
