@@ -40,3 +40,32 @@ test "a header that gettext or Python would still take for ASCII is refused" {
   text = each("X-Was: charset=ASCII\n", "{utf8}Content-Type: text/plain; charset=ASCII\n")
   expect declaring_utf8(header(text + "Content-Type: text/plain\n")) fails :second_charset
 }
+
+table Field    | text: Str {
+  no_charset   | "Content-Type: text/plain"
+  template     | "content-type: text/plain; charset=CHARSET"
+  in_utf8      | "Content-Type: text/plain; charset=UTF-8"
+  language     | "Language: pl"
+  plural_forms | "Plural-Forms: nplurals=2; plural=n>1;"
+}
+
+test "whatever comes between its fields, a header keeps all but its Content-Type, or is refused" {
+  endings = ["\n", "\r\n", "", " ", "; ", "\r", `\n`, "/n"]
+  for first in Field.all {
+    for second in Field.all {
+      for ending in endings {
+        now = declaring_utf8(header("{first.text}{ending}{second.text}\n")) catch _ {
+          // With its line ends, a header is only refused for having two Content-Types.
+          expect not ending.ends_with("\n") or [first, second].all(field => field.is_content_type())
+          continue
+        }
+
+        for field in [first, second] {
+          expect field.is_content_type() or now.translation.forms[0].contains(field.text)
+        }
+      }
+    }
+  }
+}
+
+fn Field.is_content_type(self) -> Bool { self is :no_charset | :template | :in_utf8 }

@@ -353,11 +353,16 @@ pub spec fn is_content_type(line: [u8]) -> Bool {
   line.trim().lower_ascii().starts_with("content-type:")
 }
 
-pub spec fn other_fields(header: [u8]) -> [[u8]] {
-  header.parts('\n').filter(line => not is_content_type(line))
+// Every field has a colon after its name, and needn't begin a line for gettext to find it.
+pub spec fn has_other_field(line: [u8]) -> Bool {
+  not is_content_type(line) or line.count(byte => byte == ':') > 1
 }
 
-// A header keeps its comments and flags, and every line of its text but the Content-Type.
+pub spec fn other_fields(header: [u8]) -> [[u8]] {
+  header.parts('\n').filter(line => has_other_field(line))
+}
+
+// A header keeps its comments and flags, and every line that may hold more than the Content-Type.
 pub spec fn keeps_header(was: Entry, now: Entry) -> Bool {
   forms = was.translation.forms
   now == (Entry {

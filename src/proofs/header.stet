@@ -2,7 +2,7 @@ part of header
 
 // The steps follow `parameter` through the declaration, which the prover can't just run.
 proof fn declaration_says_utf8() {
-  claim rules.is_content_type(declaration)
+  claim not rules.has_other_field(declaration)
   claim not declaration.has('\n')
   claim charset_of(declaration) is :utf8
 
@@ -17,7 +17,8 @@ proof fn declaration_says_utf8() {
 }
 
 proof fn other_lines_stay(lines: [[u8]], index: Int, new: [u8]) {
-  require 0 <= index < lines.size, rules.is_content_type(lines[index]), rules.is_content_type(new)
-  claim lines.with_item_at(index, new).filter(line => not rules.is_content_type(line))
-    == lines.filter(line => not rules.is_content_type(line))
+  require 0 <= index < lines.size
+  require not rules.has_other_field(lines[index]), not rules.has_other_field(new)
+  claim lines.with_item_at(index, new).filter(line => rules.has_other_field(line))
+    == lines.filter(line => rules.has_other_field(line))
 }
