@@ -17,6 +17,7 @@ None.
 11. Without `--prune`, no retired entry that anyone worked on is dropped. With it, only replaced ones are.
 12. Pruning changes nothing in an entry in use, not even its mark or its `#|`.
 13. After a run, every entry in use that's only partly translated is marked for review.
+14. A run loses no field of the header but the Content-Type that it replaces.
 
 ## Other rules
 **Source**
@@ -54,7 +55,7 @@ None.
 - A catalog is a gettext PO file. Its name ends with .po, and it's in UTF-8. One with two entries for a message is refused, even if one is retired, as msgfmt refuses it. So is one with a CR inside a comment, which could hide entries, or a backslash in a flag, which could hide `fuzzy`.
 - Each keyword and each comment needs a line of its own, and a string can't go on to the next line by a backslash, though gettext allows those.
 - A catalog with a NUL in any context, message, plural or translation is refused with the NUL's line, however it's spelled. That includes the header, retired entries and the wording after `#|`. A NUL in any other comment is kept, even in an unused plural form.
-- The header gets no dates, and is only changed to declare UTF-8 where it said ASCII or nothing. That replaces or adds its Content-Type line. A header is refused if another line would overrule that one, for gettext or for Python.
+- The header gets no dates, and is only changed to declare UTF-8 where it said ASCII or nothing. That replaces or adds its Content-Type line. A header is refused if another line would overrule that one, for gettext or for Python, or if the line to be replaced has a second `:`, since a `\n` may be missing.
 - Where the header gives Plural-Forms, a plural entry in use with another number of forms is fitted to it, even if it's restored or carried. Blank forms are added at its end, or removed from there down to that number. Retired entries aren't fitted.
 - A fitted entry is marked for review if any form has text, so one with text beyond the header's number is marked on every run. Fitting adds no `#|`, and removes an old one if it's the only reason for the mark. A blank entry is neither marked nor listed for it.
 - Of two Plural-Forms lines the first counts, as it does for gettext. With none, nothing is fitted. A new plural entry gets two forms, and a carried one at least two.

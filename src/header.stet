@@ -7,6 +7,7 @@ import ./rules
 pub table Problem  | message: Str {
   other_charset    | "the header's charset isn't UTF-8 (msgconv -t UTF-8 converts a catalog)"
   second_charset   | "the header gives its charset twice, and one isn't UTF-8"
+  joined_field     | "the header's Content-Type has a second colon, so a \\n may be missing after it"
   bad_plural_count | "the header's Plural-Forms needs an nplurals from 1 to 255"
 }
 
@@ -59,6 +60,7 @@ fn text_declaring_utf8(text: Str) -> Text {
 
   match charset_of(lines[index]) {
     :utf8 => return text
+    :unset if lines[index].count(":") > 1 => fail Problem.joined_field
     :unset => lines[index] = declaration
     :other => fail Problem.other_charset
   }

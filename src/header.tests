@@ -18,6 +18,11 @@ test "a header that says UTF-8 is left alone" {
   expect declaring_utf8(existing) == existing
 }
 
+test "a second colon does no harm in a Content-Type that stays" {
+  existing = header("Content-Type: text/plain; charset=UTF-8; Language: fr\n")
+  expect declaring_utf8(existing) == existing
+}
+
 test "a header that says ASCII or nothing is changed to say UTF-8" {
   charset = each("", "; charset=ASCII", "; charset=CHARSET")
   expect declaring_utf8(header("A: b\nContent-Type: text/plain{charset}\n"))
