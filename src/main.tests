@@ -987,3 +987,63 @@ test "a header isn't changed if the next field has run into its Content-Type" wi
     expect read_file("de.po") == "" and read_file("pl.po") == before
   })
 }
+
+test "a message that's invalid in a style keeps the flag that it had, and gains none"
+    with scenarios {
+  source = """
+    _("%(n)ld files")
+    _("Size: %(größe)s")
+    _("Total \{n:\{width}}")
+    _("Help")
+    _("%.f km")
+    _("Everything is 50% off")
+    _("100% sure")
+    _("%ld bytes")
+    """
+  entries = """
+    #, python-format
+    msgid "%(n)ld files"
+    msgstr "%(x)ld f"
+    #, python-format
+    msgid "Size: %(größe)s"
+    msgstr "Taille : %(größe)s"
+    #, python-brace-format
+    msgid "Total \{n:\{width}}"
+    msgstr "Somme \{n:\{width}}"
+    #, python-format
+    msgid "Help"
+    msgstr "Aide"
+    #, python-format
+    msgid "Everything is %d%% off"
+    msgstr "Tout est à -%d %%"
+    #, python-format, no-python-format
+    msgid "100% sure"
+    msgstr "Sûr à 100 %"
+    msgid "%ld bytes"
+    msgstr "%ld octets"
+    #, python-format
+    #~ msgid "%.f km"
+    #~ msgstr "%.f km"
+    """
+  report = """
+    0 new, 1 doubtful, 1 retired, 1 restored
+      doubtful  "Everything is 50% off" (was "Everything is %d%% off")
+      retired   "Everything is %d%% off"
+      restored  "%.f km"
+    """
+  with_project(() => {
+    expect_report(source, french_header + entries, report)
+    saved = po_reader.read(read_file("own.po") else panic("it was written above")).entries
+    expect saved.map((_, entry) => entry.translation.flags.join(", ")) == [
+      "python-format",
+      "python-format",
+      "python-brace-format",
+      "",
+      "python-format",
+      "",
+      "no-python-format",
+      "",
+      "python-format",  // the retired entry
+    ]
+  })
+}

@@ -68,3 +68,17 @@ sed 's/nplurals=3/nplurals=4/' pl.po > four.po
 if msgfmt -c -o four.mo four.po 2> /dev/null; then exit 1; fi
 "$PROGRAM" app four.po > /dev/null
 msgfmt -c --use-fuzzy -o four.mo four.po
+
+# A translation that only gettext's check can fault is still refused by it after a run.
+echo '_("%(n)ld files")' > app/main.py
+cat > fr.po <<'END'
+msgid ""
+msgstr "Content-Type: text/plain; charset=UTF-8\n"
+
+#, python-format
+msgid "%(n)ld files"
+msgstr "%(x)ld f"
+END
+"$PROGRAM" app fr.po > /dev/null
+if msgfmt --check-format -o fr.mo fr.po 2> /dev/null; then exit 1; fi
+msgfmt -o fr.mo fr.po
