@@ -310,9 +310,17 @@ pub spec fn other_flags(flags: [Text]) -> [[u8]] {
   flag_words(flags).filter(word => not is_style_flag(word))
 }
 
-pub spec fn has_style(wording: Wording, flags: [Text], style: Style) -> Bool {
+pub spec fn has_flag(flags: [Text], style: Style) -> Bool {
+  flag_words(flags).has(if style is :percent { "python-format" } else { "python-brace-format" })
+}
+
+pub spec fn opts_out(flags: [Text], style: Style) -> Bool {
   opt_out = if style is :percent { "no-python-format" } else { "no-python-brace-format" }
-  style.is_used_by(wording) and not other_flags(flags).has(opt_out.bytes)
+  other_flags(flags).has(opt_out.bytes)
+}
+
+pub spec fn has_style(wording: Wording, flags: [Text], style: Style) -> Bool {
+  style.is_used_by(wording) and not opts_out(flags, style)
 }
 
 pub spec fn has_right_flags(wording: Wording, flags: [Text]) -> Bool {
@@ -346,6 +354,22 @@ pub spec fn is_guarded(wording: Wording, translation: Translation) -> Bool {
 pub spec fn guards_forms(entries: Entries) -> Bool {
   every key, entry in entries {
     entry.is_retired or is_guarded(wording_of(key, entry), entry.translation)
+  }
+}
+
+// A flag has gettext check an entry. While its wording stays, it's only taken away if the entry
+// opts out, or its message is known to have no placeholder in that style.
+pub spec fn keeps_checks(before: Entries, after: Entries) -> Bool {
+  every key, now in after {
+    if before.get(key) is some(was) and was.message.plural == now.message.plural {
+      every style: Style {
+        has_flag(now.translation.flags, style)
+          or not has_flag(was.translation.flags, style)
+          or opts_out(was.translation.flags, style)
+          or (style.read_both(wording_of(key, now)) is some(pieces)
+            and every piece in pieces { piece is :plain(_) })
+      }
+    }
   }
 }
 

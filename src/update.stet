@@ -31,6 +31,10 @@ pub fn plan(file: [u8], messages: Messages, prunes: Bool) -> Update {
 
   claim if succeeds and result.new_file is some(text) { may_replace(file, text, prunes) }
 
+  claim if succeeds and result.new_file is some(text) {
+    rules.keeps_checks(po_reader.read(file).entries, po_reader.read(text).entries)
+  }
+
   // Pruning only drops entries from what the run would have saved anyway.
   claim if succeeds {
     usual = updated(po_reader.read(file), messages).entries
