@@ -40,7 +40,7 @@ None.
 - `#|` shows the wording that the translation was made for, even after several rewordings with no review.
 
 **Placeholders**
-- Every entry in use, even a blank one, has `python-format` and `python-brace-format` just if it has those styles. Stale ones go, and missing ones are added last, in that order. That alone neither marks nor lists an entry.
+- Every entry in use, even a blank one, has `python-format` and `python-brace-format` just if it has those styles, or keeps one for a style that it's invalid in, as README.md says. Stale ones go, and missing ones are added last, in that order. That alone neither marks nor lists an entry.
 - Marking an entry for a faulty form, or for a blank one beside text, adds no `#|`, and removes an old one if it's the only reason for the mark.
 - Renaming compares the names that are written in the text and plural of the predecessor itself, and not in its `#|`. `{}` has no name written, so it's never renamed. Each style that both messages have is taken by itself, and a form that's invalid in it isn't renamed in it.
 - An entry whose own plural changed isn't renamed, since no copy would remain.

@@ -133,7 +133,7 @@ spec fn is_fair_translation(
     none => is_marked
     some(was) if was.message.plural == plural =>
       rules.is_only_checked(was.translation, now, Wording { key, plural }, count)
-    some(was) => is_marked and rules.is_carried(key, was, now, plural, count)
+    some(was) => is_marked and rules.is_carried(key, was, now, Wording { key, plural }, count)
   }
 }
 
@@ -170,9 +170,9 @@ fn translation_for(
     entry.translation
   } else if key == wording.key {
     // It isn't renamed, since no copy would remain of what the translator wrote.
-    carry_over(key, entry, wording.plural, plural_count)
+    carry_over(key, entry, wording, plural_count)
   } else {
-    carry_over(key, renaming.renamed_copy(key, entry, wording), wording.plural, plural_count)
+    carry_over(key, renaming.renamed_copy(key, entry, wording), wording, plural_count)
   }
 
   checked = fit_and_guard(wording, translation, plural_count)
@@ -200,8 +200,8 @@ proof fn stays_carried(
   count: PluralCount?,
 ) {
   require rules.is_only_checked(carried, now, wording, count)
-  claim if rules.is_carried(key, was, carried, wording.plural, count) {
-    rules.is_carried(key, was, now, wording.plural, count)
+  claim if rules.is_carried(key, was, carried, wording, count) {
+    rules.is_carried(key, was, now, wording, count)
   }
 }
 
@@ -245,7 +245,7 @@ fn fit(translation: Translation, count: PluralCount) -> Translation {
   fitted
 }
 
-// Returns the translation of an entry in use, with the flags for its styles and a mark for any
+// Returns the translation of an entry in use, with the flags that it needs and a mark for any
 // faulty form, or for a blank one beside text.
 fn guard_forms(wording: Wording, take translation: Translation) -> Translation {
   spec was = old translation
@@ -257,6 +257,7 @@ fn guard_forms(wording: Wording, take translation: Translation) -> Translation {
   }
 
   claim rules.other_flags(result.flags) == rules.other_flags(was.flags)
+  claim rules.are_flags_updated(wording, was.flags, result.flags)
   claim if rules.has_right_flags(wording, was.flags) { result.flags == was.flags }
   claim rules.is_guarded(wording, result)
 
@@ -284,14 +285,15 @@ fn retire(entry: Entry) -> Entry {
 fn carry_over(
   key: MessageKey,
   entry: Entry,
-  plural: Text?,
+  wording: Wording,
   plural_count: PluralCount?,
 ) -> Translation {
-  claim rules.is_carried(key, entry, result, plural, plural_count)
+  claim rules.is_carried(key, entry, result, wording, plural_count)
   claim result.needs_review or rules.is_blank(result)
 
   var carried = copy entry.translation
-  if plural is not none {
+  carried.flags = style_flags.carried(wording, carried.flags)
+  if wording.plural is not none {
     carried.forms.grow_to(plural_count else assumed_plural_count, "")
   } else if carried.forms.size > 1 {
     carried.unused_forms.append(carried.forms.split_off(1).filter(form => not form.is_empty()))

@@ -179,6 +179,15 @@ test "an entry in use gets its flags with no mark, and a retired one keeps its o
   expect merged(retired, ["%d"]) == "#, python-format\n{reviewed}"
 }
 
+test "a message that's invalid in a style loses its flag if its wording changes at all" {
+  form = each("%ld plik", "")
+  before = "#, python-format\nmsgid '%ld file'\nmsgstr '{form}'"
+  expect merged(before, ["%ld file"]) == before
+
+  after = merged(before, [each("%ld File", "disk|%ld file", "%ld file/%ld files")])
+  expect not after.cut_text("\n\n").0.contains("python-format")
+}
+
 test "a faulty form is marked again if its mark is removed, until it's mended" {
   marked = "#, fuzzy, python-format\nmsgid 'Quit %s'\nmsgstr 'Zamknij %d'"
   unmarked = marked.replace("fuzzy, ", "")

@@ -1,6 +1,6 @@
 // The rules of NOTES.md, as the other modules' claims use them. They call none of the code that
-// they judge. Those about placeholders build on `is_used_by`, `matches` and `renamed_copy`, which
-// are checked in their own modules.
+// they judge. Those about placeholders build on `read_both`, `is_used_by`, `matches` and
+// `renamed_copy`, which are checked in their own modules.
 import ./catalog {
   Catalog, Entries, Entry, Message, MessageKey, Messages, PluralCount, Translation, Wording,
 }
@@ -159,6 +159,7 @@ pub spec fn is_only_checked(
     not was.needs_review and not is_blank(was) and (is_misfit or could_crash(wording, was))
   keeps_work(was, now, wording.plural)
     and (is_misfit or (now.forms == was.forms and now.unused_forms == was.unused_forms))
+    and are_flags_updated(wording, was.flags, now.flags)
     and (if has_right_flags(wording, was.flags) { now.flags == was.flags })
     and now.needs_review == (was.needs_review or is_newly_marked)
     and if is_newly_marked { now.made_for is none } else { now.made_for == was.made_for }
@@ -176,19 +177,22 @@ pub spec fn is_carried(
   origin: MessageKey,
   was: Entry,
   now: Translation,
-  plural: Text?,
+  wording: Wording,
   count: PluralCount?,
 ) -> Bool {
   is_still_doubtful = was.translation.needs_review and was.translation.made_for is not none
-  keeps_work(was.translation, now, plural)
-    and (if plural is not none and count is none { now.forms.size >= was.translation.forms.size })
+  keeps_work(was.translation, now, wording.plural)
+    and has_only_own_flags(wording, now.flags)
+    and (if wording.plural is not none and count is none {
+      now.forms.size >= was.translation.forms.size
+    })
     and (is_blank(was.translation)
       or (now.needs_review
-        and now.made_for is some(wording)
+        and now.made_for is some(earlier)
         and if is_still_doubtful {
-          was.translation.made_for == wording
+          was.translation.made_for == earlier
         } else {
-          wording.key == origin and wording.plural == was.message.plural
+          earlier.key == origin and earlier.plural == was.message.plural
         }))
 }
 
@@ -200,14 +204,14 @@ spec fn is_copied(
   wording: Wording,
   count: PluralCount?,
 ) -> Bool {
-  is_carried(origin, renaming.renamed_copy(origin, was, wording), now, wording.plural, count)
+  is_carried(origin, renaming.renamed_copy(origin, was, wording), now, wording, count)
 }
 
 // A message whose plural has changed, come or gone gets its own old translation.
 pub spec fn carries_changed_plurals(before: Entries, after: Entries, count: PluralCount?) -> Bool {
   every key, now in after {
     if before.get(key) is some(was) and was.message.plural != now.message.plural {
-      is_carried(key, was, now.translation, now.message.plural, count)
+      is_carried(key, was, now.translation, wording_of(key, now), count)
     }
   }
 }
@@ -222,6 +226,7 @@ pub spec fn starts_from(
 ) -> Bool {
   match predecessor {
     none => is_untouched(now)
+      and has_only_own_flags(wording, now.flags)
       and other_flags(now.flags).size == 0
       and not now.needs_review
       and now.made_for is none
@@ -323,10 +328,27 @@ pub spec fn has_style(wording: Wording, flags: [Text], style: Style) -> Bool {
   style.is_used_by(wording) and not opts_out(flags, style)
 }
 
-pub spec fn has_right_flags(wording: Wording, flags: [Text]) -> Bool {
+// An entry needs the flags of its styles, and any that it has for a style that it's invalid in.
+pub spec fn needs_flag(wording: Wording, flags: [Text], style: Style) -> Bool {
+  has_style(wording, flags, style)
+    or (style.read_both(wording) is none and has_flag(flags, style) and not opts_out(flags, style))
+}
+
+pub spec fn are_flags_updated(wording: Wording, was: [Text], now: [Text]) -> Bool {
   opaque
-  flag_words(flags).has("python-format") == has_style(wording, flags, :percent)
-    and flag_words(flags).has("python-brace-format") == has_style(wording, flags, :brace)
+  has_flag(now, :percent) == needs_flag(wording, was, :percent)
+    and has_flag(now, :brace) == needs_flag(wording, was, :brace)
+}
+
+pub spec fn has_right_flags(wording: Wording, flags: [Text]) -> Bool {
+  are_flags_updated(wording, flags, flags)
+}
+
+// A new or reworded entry has the flags of just its styles.
+pub spec fn has_only_own_flags(wording: Wording, flags: [Text]) -> Bool {
+  opaque
+  has_flag(flags, :percent) == has_style(wording, flags, :percent)
+    and has_flag(flags, :brace) == has_style(wording, flags, :brace)
 }
 
 pub spec fn has_faulty_form(wording: Wording, translation: Translation) -> Bool {
@@ -349,7 +371,7 @@ pub spec fn is_guarded(wording: Wording, translation: Translation) -> Bool {
     and (translation.needs_review or not could_crash(wording, translation))
 }
 
-// Every entry in use has the flags of just its styles, and is marked for review if it could
+// Every entry in use has just the flags that it needs, and is marked for review if it could
 // crash the application.
 pub spec fn guards_forms(entries: Entries) -> Bool {
   every key, entry in entries {
@@ -360,6 +382,7 @@ pub spec fn guards_forms(entries: Entries) -> Bool {
 // A flag has gettext check an entry. While its wording stays, it's only taken away if the entry
 // opts out, or its message is known to have no placeholder in that style.
 pub spec fn keeps_checks(before: Entries, after: Entries) -> Bool {
+  opaque
   every key, now in after {
     if before.get(key) is some(was) and was.message.plural == now.message.plural {
       every style: Style {
@@ -371,6 +394,12 @@ pub spec fn keeps_checks(before: Entries, after: Entries) -> Bool {
       }
     }
   }
+}
+
+pub proof fn checks_stay(before: Entries, messages: Messages, after: Entries, count: PluralCount?) {
+  require leaves_the_rest(before, messages, after, count)
+  require retires_intact(before, after), is_up_to_date(after, messages)
+  claim keeps_checks(before, after)
 }
 
 pub spec fn is_content_type(line: [u8]) -> Bool {

@@ -11,12 +11,31 @@ pub fn has_style(wording: Wording, flags: [Text], style: Style) -> Bool {
 
 // Returns an entry's flags without the stale ones, and with the missing ones added last.
 pub fn updated(wording: Wording, flags: [Text]) -> List<Text> {
+  claim rules.are_flags_updated(wording, flags, result)
   claim rules.has_right_flags(wording, result)
   claim rules.other_flags(result) == rules.other_flags(flags)
   claim if rules.has_right_flags(wording, flags) { result == flags }
 
-  partly_updated = with_flag(flags, :percent, has_style(wording, flags, :percent))
-  with_flag(partly_updated, :brace, has_style(wording, flags, :brace))
+  with_flags(flags, needs_flag(wording, flags, :percent), needs_flag(wording, flags, :brace))
+}
+
+// The same, for flags that were made for other wording, and so say nothing about this one.
+pub fn carried(wording: Wording, flags: [Text]) -> List<Text> {
+  claim rules.has_only_own_flags(wording, result)
+  claim rules.other_flags(result) == rules.other_flags(flags)
+
+  with_flags(flags, has_style(wording, flags, :percent), has_style(wording, flags, :brace))
+}
+
+// A message that's invalid here, such as "%ld", may be valid for Python. Then gettext's check is
+// the only one that it has, so its flag stays.
+fn needs_flag(wording: Wording, flags: [Text], style: Style) -> Bool {
+  claim result == rules.needs_flag(wording, flags, style)
+
+  has_style(wording, flags, style)
+    or (has_flag(flags, style.flag)
+      and not has_flag(flags, style.opt_out_flag)
+      and style.read_both(wording) is none)
 }
 
 // The reader only splits flags at commas, but gettext takes a space to end one too.
@@ -26,9 +45,23 @@ fn has_flag(flags: [Text], name: Str) -> Bool {
   flags.any(flag => flag.split(' ').has(name))
 }
 
+fn with_flags(flags: [Text], percent: Bool, brace: Bool) -> List<Text> {
+  claim rules.has_flag(result, :percent) == percent and rules.has_flag(result, :brace) == brace
+  claim rules.other_flags(result) == rules.other_flags(flags)
+  claim if rules.has_flag(flags, :percent) == percent and rules.has_flag(flags, :brace) == brace {
+    result == flags
+  }
+
+  with_flag(with_flag(flags, :percent, percent), :brace, brace)
+}
+
 fn with_flag(flags: [Text], style: Style, is_wanted: Bool) -> List<Text> {
   claim if rules.flag_words(flags).has(style.flag.bytes) == is_wanted { result == flags }
-  claim rules.flag_words(result).has(style.flag.bytes) == is_wanted
+  claim every other: Style {
+    rules.has_flag(result, other)
+      == if other == style { is_wanted } else { rules.has_flag(flags, other) }
+  }
+
   claim rules.other_flags(result) == rules.other_flags(flags)
 
   name = style.flag

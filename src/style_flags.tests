@@ -45,3 +45,19 @@ test "a flag counts with a space beside it" {
   expect flags_after("%s", "no-python-format no-wrap") == "no-python-format no-wrap"
   expect flags_after("Open", "range: 1..5 python-format") == "range: 1..5"
 }
+
+test "a message that's invalid in a style keeps its flag in its place, unless it opts out" {
+  (message, before, after) = each(
+    ("50% off", "python-format,no-wrap", "python-format,no-wrap"),
+    ("%s %(a)s", "no-wrap python-format", "no-wrap python-format"),
+    ("One day/%ld days", "python-format", "python-format"),
+    (`%s {a:{b}}`, "python-brace-format,no-wrap", "python-brace-format,no-wrap,python-format"),
+    ("%ld", "python-brace-format,python-format,no-wrap", "python-format,no-wrap"),
+    (
+      `%ld {`,
+      "python-format,no-python-format,python-brace-format",
+      "no-python-format,python-brace-format",
+    ),
+  )
+  expect flags_after(message, before) == after
+}

@@ -31,10 +31,6 @@ pub fn plan(file: [u8], messages: Messages, prunes: Bool) -> Update {
 
   claim if succeeds and result.new_file is some(text) { may_replace(file, text, prunes) }
 
-  claim if succeeds and result.new_file is some(text) {
-    rules.keeps_checks(po_reader.read(file).entries, po_reader.read(text).entries)
-  }
-
   // Pruning only drops entries from what the run would have saved anyway.
   claim if succeeds {
     usual = updated(po_reader.read(file), messages).entries
@@ -92,6 +88,18 @@ pub spec fn may_replace(old_file: [u8], new_file: [u8], prunes: Bool) -> Bool {
 pub proof fn second_run_changes_nothing(file: [u8], messages: Messages, prunes: Bool) {
   claim if plan(file, messages, prunes) returns first and first.new_file is some(text) {
     if plan(text, messages, prunes) returns second { second.new_file is none }
+  }
+}
+
+// What's saved has every format check that the catalog had a use for.
+pub proof fn no_check_is_lost(file: [u8], messages: Messages, prunes: Bool) {
+  claim if plan(file, messages, prunes) returns planned and planned.new_file is some(text) {
+    rules.keeps_checks(po_reader.read(file).entries, po_reader.read(text).entries)
+  }
+
+  if plan(file, messages, prunes) returns planned and planned.new_file is some(text) {
+    saved = po_reader.read(text)
+    rules.checks_stay(po_reader.read(file).entries, messages, saved.entries, plural_count_of(saved))
   }
 }
 

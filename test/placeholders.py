@@ -103,7 +103,7 @@ def any_case(rng):
 
 
 rng = random.Random(1)
-cases = [any_case(rng) for _ in range(6000)]
+cases = [any_case(rng) for _ in range(10_000)]
 Path("app").mkdir()
 calls = [f"{'_' if len(texts) == 1 else 'ngettext'}{(*texts, 1)}\n" for _, texts, _, _ in cases]
 Path("app/main.py").write_text("".join(calls), encoding="utf-8")
@@ -128,12 +128,15 @@ for case in cases:
 
     has_fault = any(is_faulty(style, texts, form) for style in styles for form in forms if form)
     is_marked = has_fault or "" in forms or texts != old_texts
-    flags = [flag for flag in old_flags if flag in styles or flag not in STYLES]
+    invalid = [style for style in STYLES if any(holes(style, text) is None for text in texts)]
+    kept = [style for style in invalid if texts == old_texts and f"no-{style}" not in old_flags]
+    flags = [flag for flag in old_flags if flag in styles + kept or flag not in STYLES]
     flags += [style for style in styles if style not in flags]
     assert entry(texts, forms, ["fuzzy"] * is_marked + flags) in entries, case
     assert (texts[0] in listed) == has_fault, case
     seen.update(renamed=forms != old_forms, faulty=has_fault, trusted=bool(styles) and not is_marked)
     seen.update(only_partial="" in forms and not has_fault and texts == old_texts)
+    seen.update(kept_flag=any(style in flags for style in kept))
 
     # Whatever values the message can be formatted with, so can a translation that will be shown.
     for style in [] if is_marked else styles:
