@@ -1047,3 +1047,46 @@ test "a message that's invalid in a style keeps the flag that it had, and gains 
     ]
   })
 }
+
+test "names that have shifted along aren't renamed, so nobody changes places" with scenarios {
+  source = """
+    _("\{0} invited \{1}")
+    _("Move %(b)s to %(c)s")
+    _("Rename \{old} as \{name}")
+    ngettext("\{count} song in \{album}", "\{count} songs in \{album}", n)
+    """
+  entries = """
+    msgid "\{1} invited \{2}"
+    msgstr "\{1} a invité \{2}"
+    msgid "Move %(a)s to %(b)s"
+    msgstr "Déplacer %(a)s vers %(b)s"
+    msgid "Rename \{old} as \{new}"
+    msgstr "Donner le nom \{new} à \{old}"
+    msgid "\{n} song in \{album}"
+    msgid_plural "\{n} songs in \{album}"
+    msgstr[0] "\{album} : une chanson"
+    msgstr[1] "\{album} : \{n} chansons"
+    """
+  report = """
+    0 new, 4 doubtful, 4 retired, 0 restored
+      doubtful  "\{0} invited \{1}" (was "\{1} invited \{2}") [placeholders]
+      doubtful  "Move %(b)s to %(c)s" (was "Move %(a)s to %(b)s") [placeholders]
+      doubtful  "Rename \{old} as \{name}" (was "Rename \{old} as \{new}")
+      doubtful  "\{count} song in \{album}" / "\{count} songs in \{album}" (was "\{n} song in \{album}" / "\{n} songs in \{album}")
+      retired   "\{1} invited \{2}"
+      retired   "Move %(a)s to %(b)s"
+      retired   "Rename \{old} as \{new}"
+      retired   "\{n} song in \{album}" / "\{n} songs in \{album}"
+    """
+  with_project(() => {
+    expect_report(source, french_header + entries, report)
+    saved = po_reader.read(read_file("own.po") else panic("it was written above")).entries
+    expect saved.values()[..4].flat_map(entry => entry.translation.forms) == [
+      `{1} a invité {2}`,
+      "Déplacer %(a)s vers %(b)s",
+      `Donner le nom {name} à {old}`,
+      `{album} : une chanson`,
+      `{album} : {count} chansons`,
+    ]
+  })
+}
