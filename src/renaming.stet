@@ -42,6 +42,16 @@ pub fn renamed_copy(origin: MessageKey, entry: Entry, wording: Wording) -> Entry
 // Returns none unless both messages have the style, and just one name has gone and one has come.
 // The flags are carried with the translation, so they apply to both.
 fn renaming_between(earlier: Wording, later: Wording, flags: [Text], style: Style) -> Renaming? {
+  // Each of the earlier message's names becomes the one that has its place in the later message.
+  claim if result is some(renaming) {
+    names_in(earlier, flags, style) is some(was)
+      and names_in(later, flags, style) is some(now)
+      and was.size == now.size
+      and every at, name in was.keys() {
+        with_name_replaced(:placeholder(name, ""), renaming) == :placeholder(now.keys()[at], "")
+      }
+  }
+
   old_names = try names_in(earlier, flags, style)
   new_names = try names_in(later, flags, style)
   [gone] = old_names.difference(new_names).keys() else return none

@@ -43,3 +43,32 @@ test "nothing is renamed unless just one name has gone and one has come, in one 
 test "a style that a flag turns off isn't renamed" {
   expect carried_form(`%(a)s {a}`, `%(b)s {b}`, `%(a)s {a}`, ["no-python-format"]) == `%(a)s {b}`
 }
+
+fn hole(style: Style, name: Str) -> Text {
+  if style is :percent { "%({name})s" } else { "\{{name}}" }
+}
+
+// The names stand for the host, the guest and the place, which only the plural may have.
+fn invitation(style: Style, names: [Text], has_plural: Bool) -> Text {
+  text = "{hole(style, names[0])} invited {hole(style, names[1])}"
+  whole = "{text} to {hole(style, names[2])}"
+  if has_plural { "{text}/{whole}" } else { whole }
+}
+
+fn translated_invitation(style: Style, names: [Text]) -> Text {
+  "À {hole(style, names[2])}, {hole(style, names[0])} a invité {hole(style, names[1])}"
+}
+
+test "however a sentence's names change, a renamed translation still says who did what" {
+  (style, has_plural) = (each(Style.all), each(false, true))
+  letters = ["a", "b", "c", "x", "y"]
+  old_names: List<Text> = ["a", "b", "c"]
+  names: List<Text> = [letters[each(0..5)], letters[each(0..5)], letters[each(0..5)]]
+  form = translated_invitation(style, old_names)
+  carried = carried_form(
+    invitation(style, old_names, has_plural),
+    invitation(style, names, has_plural),
+    form,
+  )
+  expect carried == form or carried == translated_invitation(style, names)
+}
