@@ -39,7 +39,7 @@ pub fn renamed_copy(origin: MessageKey, entry: Entry, wording: Wording) -> Entry
   renamed
 }
 
-// Returns none unless both messages have the style, and just one name has gone and one has come.
+// Returns none unless both messages have the style, and their names differ in just one place.
 // The flags are carried with the translation, so they apply to both.
 fn renaming_between(earlier: Wording, later: Wording, flags: [Text], style: Style) -> Renaming? {
   // Each of the earlier message's names becomes the one that has its place in the later message.
@@ -47,20 +47,29 @@ fn renaming_between(earlier: Wording, later: Wording, flags: [Text], style: Styl
     names_in(earlier, flags, style) is some(was)
       and names_in(later, flags, style) is some(now)
       and was.size == now.size
-      and every at, name in was.keys() {
-        with_name_replaced(:placeholder(name, ""), renaming) == :placeholder(now.keys()[at], "")
+      and every at, name in was {
+        with_name_replaced(:placeholder(name, ""), renaming) == :placeholder(now[at], "")
       }
   }
 
   old_names = try names_in(earlier, flags, style)
   new_names = try names_in(later, flags, style)
-  [gone] = old_names.difference(new_names).keys() else return none
-  [come] = new_names.difference(old_names).keys() else return none
-  Renaming { gone, come }
+  if old_names.size != new_names.size { return none }
+
+  places = List.filled_by(old_names.size, at => at)
+  [at] = places.filter(at => old_names[at] != new_names[at]) else return none
+  Renaming { gone: old_names[at], come: new_names[at] }
 }
 
-// Returns the names that are written in a message's placeholders, or none if it lacks the style.
-fn names_in(wording: Wording, flags: [Text], style: Style) -> Set<Text>? {
+// Returns the names that are written in a message's placeholders, in the order in which they first
+// appear, or none if it lacks the style.
+fn names_in(wording: Wording, flags: [Text], style: Style) -> List<Text>? {
+  claim if result is some(names) {
+    every first, name in names {
+      every second, other in names { first == second or name != other }
+    }
+  }
+
   if not style_flags.has_style(wording, flags, style) { return none }
 
   var names = Set<Text>()
@@ -68,7 +77,7 @@ fn names_in(wording: Wording, flags: [Text], style: Style) -> Set<Text>? {
     if piece is :placeholder(name, _) and not name.is_empty() { names.add(name) }
   }
 
-  names
+  names.keys()
 }
 
 fn rename(form: Str, style: Style, renaming: Renaming?) -> Text {

@@ -14,22 +14,27 @@ test "the one new name replaces the one old name, in placeholders alone" {
   (before, after, form, expected) = each(
     ("%(name)s", "%(user)s", "Salut %(name)s, name", "Salut %(user)s, name"),
     ("%(a)s", "%(b)s", `%(a)5d %%(a)s {a} %(aa)s %(a)s`, `%(b)5d %%(a)s {a} %(aa)s %(b)s`),
-    (`{a} {c}`, `{c} {b} {b}`, `é{a!r:a>3} {{a}} {a.x} {c}`, `é{b!r:a>3} {{a}} {a.x} {c}`),
+    (`{a} {c}`, `{b} {b} {c} {b}`, `é{a!r:a>3} {{a}} {a.x} {c}`, `é{b!r:a>3} {{a}} {a.x} {c}`),
     (`%(a)s {b}`, `%(b)s {a}`, `{b} %(a)s`, `{a} %(b)s`),
     (`%(a)s {a}`, `%(b)s {b}`, `%(a)s {a} %`, `%(a)s {b} %`),
     ("%(a)s", "%(b)d", "%(a)s", "%(b)s"),
     (`{0}`, `{a}`, `{0}`, `{a}`),
     (`{a} {}`, `{b}`, `{a} {}`, `{b} {}`),
-    (`{who}/{n}`, `{count}/{who}`, `{who} {n}`, `{who} {count}`),
+    (`{who}/{n} {who}`, `{who} {count}/{who}`, `{who} {n}`, `{who} {count}`),
+    (`%(a)s %(b)s {a} {b}`, `%(b)s %(c)s {a} {c}`, `%(a)s {b}`, `%(a)s {c}`),
   )
   expect carried_form(before, after, form) == expected
 }
 
-test "nothing is renamed unless just one name has gone and one has come, in one style" {
+test "nothing is renamed unless just one name has taken the place of one other, in one style" {
   (before, after, form) = each(
     (`{a} {b}`, `{x} {y}`, `{a} {b}`),
     (`{a} {b}`, `{x}`, `{a} {b}`),
     (`{a}`, `{x} {y}`, `{a}`),
+    (`{a} {b}`, `{b} {a}`, `{a} {b}`),
+    (`{a} {c}`, `{c} {b} {b}`, `{a} {c}`),
+    (`{a} {b} {c}`, `{x} {c} {b}`, `{a} {b} {c}`),
+    (`{who}/{n}`, `{count}/{who}`, `{who} {n}`),
     (`{a}`, `{}`, `{a}`),
     (`{}`, `{a}`, `{0}`),
     (`{0}`, `{a}`, `{}`),

@@ -3,6 +3,7 @@
 
 Then Python formats each translation that was left unmarked, to see that none would crash.
 """
+import itertools
 import os
 import random
 import re
@@ -54,15 +55,17 @@ def is_faulty(style, texts, form):
 
 
 def names_in(style, texts):
-    return {match["name"] for text in texts for match in holes(style, text)} - {None}
+    names = [match["name"] for text in texts for match in holes(style, text) if match["name"]]
+    return sorted(set(names), key=names.index)
 
 
 def renamed(style, old_texts, texts, form):
     before, after = names_in(style, old_texts), names_in(style, texts)
-    if len(before - after) == len(after - before) == 1:
-        for match in reversed(holes(style, form) or []):
-            if match["name"] in before - after:
-                form = form[: match.start("name")] + min(after - before) + form[match.end("name") :]
+    for gone, come in itertools.product(before, set(after) - set(before)):
+        if after == [come if name == gone else name for name in before]:
+            for match in reversed(holes(style, form) or []):
+                if match["name"] == gone:
+                    form = form[: match.start("name")] + come + form[match.end("name") :]
     return form
 
 
