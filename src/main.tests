@@ -1090,3 +1090,15 @@ test "names that have shifted along aren't renamed, so nobody changes places" wi
     ]
   })
 }
+
+test "a file with a note may end with a backslash and then a line of spaces" with scenarios {
+  report = """
+    1 new, 0 doubtful, 0 retired, 0 restored
+      new       "Save"
+    """
+  with_project(() => {
+    expect_report("# Translators: a button\nprint(_(\"Save\")) \\\n    ", "", report)
+    expect read_file("own.po")
+      == "{header_entry}\n#. Translators: a button\n#: m.py:2\nmsgid \"Save\"\nmsgstr \"\"\n"
+  })
+}
