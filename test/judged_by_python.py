@@ -3,8 +3,10 @@
 
 The catalog has to hold just the messages that the running source asks for, with their notes.
 """
+import encodings
 import itertools
 import os
+import pkgutil
 import subprocess
 import sys
 from pathlib import Path
@@ -23,6 +25,7 @@ LINE_ENDS = ["\n", "\r\n", "\r"]
 
 INDENTS = ["", "  ", "    ", "\t", "\f", "\f    ", "    \f"]
 FILLERS = ["", "# remark", "\\", "\\\n", "x = 1", "x = (\n1)", "x = \\\n1", "x = '''\n # Translators: no\n'''"]
+LAST_PIECES = ["", "\n", " ", "\t", "\f", "\\\n", "# remark", ";'''\n#'''"]
 
 
 def encoded_sources():
@@ -44,6 +47,19 @@ def laid_out_sources():
         yield "\n".join(lines).encode(), notes
 
 
+def oddly_ended_sources():
+    """The same, for files that have any mix of layout after their message."""
+    endings = sorted({"".join(pieces) for pieces in itertools.product(LAST_PIECES, repeat=3)})
+    for number, ending in enumerate(endings):
+        yield f"# Translators: one\n_('end {number}'){ending}".encode(), ["Translators: one"]
+
+
+def sources_in_every_codec():
+    """The same, for plain ASCII that declares each of Python's codecs."""
+    for codec in pkgutil.iter_modules(encodings.__path__):
+        yield f"# coding: {codec.name}\n# Translators: one\n_('{codec.name}')\n".encode(), ["Translators: one"]
+
+
 def calls_made_by(source):
     calls = []
     exec(compile(source, "", "exec"), {"_": lambda text: calls.append((text, sys._getframe(1).f_lineno))})
@@ -58,7 +74,8 @@ def update(folder):
 Path("app").mkdir()
 Path("bad").mkdir()
 expected = []
-for number, (source, notes) in enumerate([*encoded_sources(), *laid_out_sources()]):
+sources = [*encoded_sources(), *laid_out_sources(), *oddly_ended_sources(), *sources_in_every_codec()]
+for number, (source, notes) in enumerate(sources):
     try:
         [(message, line)] = calls_made_by(source)
     except SyntaxError:
