@@ -32,7 +32,8 @@ def decoded(source):
     """Returns the text of a file that has parsed, whose comments may still have bytes of any kind."""
     as_utf8 = source.decode(errors="replace").encode()  # detect_encoding refuses anything else.
     encoding, _ = tokenize.detect_encoding(io.BytesIO(as_utf8).readline)
-    return source.decode(encoding, errors="replace")
+    # The parser has already decoded all of a file in another codec, and some can only be strict.
+    return source.decode(encoding, errors="replace" if encoding.startswith("utf-8") else "strict")
 
 
 def find_calls(tree, functions):
@@ -91,7 +92,7 @@ def find_notes(text, tag):
     above_code, in_statement = [], []  # The notes whose code_line or statement_end is yet to come.
     last_code_line = 0
     continuation = None  # Where a comment has to start, to continue the last note.
-    lines = list(io.StringIO(text))
+    lines = [line + "\n" for line in text.split("\n")]  # The parser ends the last line too.
 
     # The parser has checked the indentation, and tokenize refuses some that's valid.
     unindented = (line.lstrip(" \t\f") for line in lines)
