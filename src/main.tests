@@ -5,12 +5,7 @@ import server/scenarios {
   CommandResult, check_all_or_nothing, check_concurrent, main_host, read_file, run_command,
   write_file,
 }
-
-const header_entry = """
-  msgid ""
-  msgstr "Content-Type: text/plain; charset=UTF-8\\n"
-
-  """
+import ./end_to_end/helpers { counted, counting, french_header, header_entry, polish_header }
 
 const french = """
   {header_entry}
@@ -38,11 +33,14 @@ const updated_french = """
 
   """
 
+// Runs a scene on a machine that has the program and these files.
+pub fn with_files(files: [(Str, [u8])], scene: fn()) {
+  scenarios.run(main, autostart: false, files: files, scene)
+}
+
 fn with_project(scene: fn()) {
-  scenarios.run(
-    main,
-    autostart: false,
-    files: [
+  with_files(
+    [
       ("app/main.py", "# Translators: a verb\n_('Open')"),
       ("app/ui/menu.py", "_('Quit')"),
       ("app/notes.txt", "_('Not Python')"),
@@ -238,129 +236,6 @@ test "source that can't be read stops the run, so that its messages aren't retir
   expect plan_catalogs(options) fails io.Error { reason: :denied, .. }
   expect run(options) == 1 and io.read_text("fr.po") == french
 }
-
-fn header_with(plural_forms: Str) -> Text {
-  """
-    msgid ""
-    msgstr ""
-    "Content-Type: text/plain; charset=UTF-8\\n"
-    "Plural-Forms: {plural_forms}\\n"
-
-    """
-}
-
-const polish_header = header_with("nplurals=3; plural=n==1?0:n<5?1:2;")
-
-// Returns source that has a line for each noun, with a message like "%d page" / "%d pages".
-fn counting(nouns: [Str]) -> Text {
-  nouns.map(noun => "ngettext(\"%d {noun}\", \"%d {noun}s\", n)\n").join("")
-}
-
-// Returns the entry for such a message, below a blank line and the comments in `above`.
-fn counted(noun: Str, forms: [Str], above: Str = "", mark: Str = "") -> Text {
-  var entry = "\n{above}{mark}msgid \"%d {noun}\"\n{mark}msgid_plural \"%d {noun}s\"\n"
-  for index, form in forms { entry.add("{mark}msgstr[{index}] \"{form}\"\n") }
-  entry
-}
-
-test "an entry with too few plural forms gets blank ones, and needs review if it has text"
-    with scenarios {
-  before = polish_header
-    + counted("page", ["%d strona", "%d strony"])
-    + counted("user", ["", ""])
-    + counted("day", ["%d dzień", "%d dni", ""])
-  after = polish_header
-    + counted("page", ["%d strona", "%d strony", ""], "#: m.py:1\n#, fuzzy, python-format\n")
-    + counted("user", ["", "", ""], "#: m.py:2\n#, python-format\n")
-    + counted("day", ["%d dzień", "%d dni", ""], "#: m.py:3\n#, fuzzy, python-format\n")
-  stdout = """
-    pl.po: 0 new, 2 doubtful, 0 retired, 0 restored
-      doubtful  "%d page" / "%d pages"
-      doubtful  "%d day" / "%d days"
-
-    """
-  with_project(() => {
-    write_file("own/m.py", counting(["page", "user", "day"]))
-    write_file("pl.po", before)
-    for _ in 0..2 {
-      expect run_command("own pl.po") == CommandResult { stdout }
-      expect read_file("pl.po") == after
-    }
-  })
-}
-
-test "only blank forms are removed, and only where the header gives Plural-Forms" with scenarios {
-  japanese_header = header_with("nplurals=1; plural=0;")
-  japanese = japanese_header
-    + counted("page", ["%dページ", "%d頁"])
-    + counted("user", ["", ""])
-    + counted("day", ["%d日", ""])
-  bare = counted("page", ["%d strona", "%d strony", "%d stron"])
-    + counted("user", ["", ""])
-    + counted("day", ["%d dni"])
-  stdout = """
-    ja.po: 0 new, 2 doubtful, 0 retired, 0 restored
-      doubtful  "%d page" / "%d pages"
-      doubtful  "%d day" / "%d days"
-    bare.po: 0 new, 0 doubtful, 0 retired, 0 restored
-
-    """
-  with_project(() => {
-    write_file("own/m.py", counting(["page", "user", "day"]))
-    write_file("ja.po", japanese)
-    write_file("bare.po", bare)
-    expect run_command("own ja.po bare.po") == CommandResult { stdout }
-    expect read_file("ja.po")
-      == japanese_header
-        + counted("page", ["%dページ", "%d頁"], "#: m.py:1\n#, fuzzy, python-format\n")
-        + counted("user", [""], "#: m.py:2\n#, python-format\n")
-        + counted("day", ["%d日"], "#: m.py:3\n#, fuzzy, python-format\n")
-    expect read_file("bare.po")
-      == header_entry
-        + counted("page", ["%d strona", "%d strony", "%d stron"], "#: m.py:1\n#, python-format\n")
-        + counted("user", ["", ""], "#: m.py:2\n#, python-format\n")
-        + counted("day", ["%d dni"], "#: m.py:3\n#, python-format\n")
-  })
-}
-
-test "a restored entry is fitted but a retired one isn't, and only an open review keeps its #|"
-    with scenarios {
-  reviewed = "#| msgid \"%d colour\"\n#| msgid_plural \"%d colours\"\n"
-  doubtful = "#| msgid \"%d catalogue\"\n#| msgid_plural \"%d catalogues\"\n"
-  retired = counted("file", ["%d plik", "%d pliki"], mark: "#~ ")
-  before = polish_header
-    + counted("color", ["%d kolor", "%d kolory"], reviewed)
-    + counted("catalog", ["%d katalog", "%d katalogi"], "#, fuzzy\n{doubtful}")
-    + counted("page", ["%d strona", "%d strony"], mark: "#~ ")
-    + counted("day", ["%d dzień", "%d dni", "%d dni"], mark: "#~ ")
-    + retired
-  stdout = """
-    pl.po: 0 new, 3 doubtful, 0 retired, 1 restored
-      doubtful  "%d color" / "%d colors"
-      doubtful  "%d catalog" / "%d catalogs" (was "%d catalogue" / "%d catalogues")
-      doubtful  "%d page" / "%d pages"
-      restored  "%d day" / "%d days"
-
-    """
-  with_project(() => {
-    write_file("own/m.py", counting(["color", "catalog", "page", "day"]))
-    write_file("pl.po", before)
-    expect run_command("own pl.po") == CommandResult { stdout }
-    expect read_file("pl.po")
-      == polish_header
-        + counted("color", ["%d kolor", "%d kolory", ""], "#: m.py:1\n#, fuzzy, python-format\n")
-        + counted(
-          "catalog",
-          ["%d katalog", "%d katalogi", ""],
-          "#: m.py:2\n#, fuzzy, python-format\n{doubtful}",
-        )
-        + counted("page", ["%d strona", "%d strony", ""], "#: m.py:3\n#, fuzzy, python-format\n")
-        + counted("day", ["%d dzień", "%d dni", "%d dni"], "#: m.py:4\n#, python-format\n")
-        + retired
-  })
-}
-
-const french_header = header_with("nplurals=2; plural=n>1;")
 
 test "a call with a domain keeps its message in use, whatever the domain is" with scenarios {
   source = """
@@ -933,41 +808,6 @@ test "a #| that the merge removes prunes nothing" with scenarios {
     write_file("fr.po", french_header + entries)
     expect run_command("--prune own fr.po") == CommandResult { stdout }
   })
-}
-
-test "a plural that's only partly translated is listed on every run" with scenarios {
-  source = counting(["page", "user", "color", "catalog", "song", "day", "file"]) + `_("Photo")`
-  reviewed = "#| msgid \"%d colour\"\n#| msgid_plural \"%d colours\"\n"
-  doubtful = "#, fuzzy\n#| msgid \"%d catalogue\"\n#| msgid_plural \"%d catalogues\"\n"
-  before = polish_header
-    + counted("page", ["%d strona", "%d strony", ""])
-    + counted("user", ["", "", ""])
-    + counted("color", ["", "%d kolory", "%d kolorów"], reviewed)
-    + counted("catalog", ["%d katalog", "", "%d katalogów"], doubtful)
-    + counted("song", ["%d utwór", "%s utwory", ""])
-    + counted("file", ["%d plik", "%d pliki", "%d plików"])
-    + "\n# Unused plural form: \"Zdjęcia\"\nmsgid \"Photo\"\nmsgstr \"\"\n"
-    + counted("day", ["%d dzień", "%d dni", ""], mark: "#~ ")
-  report = """
-    0 new, 5 doubtful, 0 retired, 0 restored
-      doubtful  "%d page" / "%d pages"
-      doubtful  "%d color" / "%d colors"
-      doubtful  "%d catalog" / "%d catalogs" (was "%d catalogue" / "%d catalogues")
-      doubtful  "%d song" / "%d songs" [placeholders]
-      doubtful  "%d day" / "%d days"
-    """
-  with_project(() => expect_report(source, before, report))
-}
-
-test "a blank form needs review without Plural-Forms too" with scenarios {
-  before = "msgid \"\"\nmsgstr \"Content-Type: text/plain\\nLanguage: de\\n\"\n"
-    + counted("page", ["%d Seite", ""])
-    + counted("day", ["%d Tag", "%d Tage"])
-  report = """
-    0 new, 1 doubtful, 0 retired, 0 restored
-      doubtful  "%d page" / "%d pages"
-    """
-  with_project(() => expect_report(counting(["page", "day"]), before, report))
 }
 
 test "a header isn't changed if the next field has run into its Content-Type" with scenarios {
