@@ -5,7 +5,7 @@ import server/scenarios {
   CommandResult, check_all_or_nothing, check_concurrent, main_host, read_file, run_command,
   write_file,
 }
-import ./end_to_end/helpers { counted, counting, french_header, header_entry, polish_header }
+import ./end_to_end/helpers { header_entry }
 
 const french = """
   {header_entry}
@@ -168,27 +168,6 @@ test "a dry run lists the same changes, and saves nothing" with scenarios {
   })
 }
 
-test "a team can name its own functions and its own tag" with scenarios {
-  with_project(() => {
-    write_file("own/a.py", "# i18n: short\ntr('a')\ntrn(n, 'b', 'bs', 'c')")
-    write_file("ja.po", "msgid \"\"\nmsgstr \"Plural-Forms: nplurals=1; plural=0;\"")
-    expect run_command("own ja.po -k tr -k trn:2,3,4c --note-tag i18n:").exit_code == 0
-    expect (read_file("ja.po") else "").ends_with("""
-      #. i18n: short
-      #: a.py:2
-      msgid "a"
-      msgstr ""
-
-      #: a.py:3
-      msgctxt "c"
-      msgid "b"
-      msgid_plural "bs"
-      msgstr[0] ""
-
-      """)
-  })
-}
-
 test "whatever fails, a catalog is the old one or the new one" with scenarios {
   with_project(() => check_all_or_nothing("app fr.po"))
 }
@@ -235,97 +214,4 @@ test "source that can't be read stops the run, so that its messages aren't retir
   options = cli.read<Options>("msgupdate")
   expect plan_catalogs(options) fails io.Error { reason: :denied, .. }
   expect run(options) == 1 and io.read_text("fr.po") == french
-}
-
-test "a call with a domain keeps its message in use, whatever the domain is" with scenarios {
-  source = """
-    dgettext("app", "Save")
-    gettext.dngettext(DOMAIN, "%d page", "%d pages", n)
-    dpgettext("app", "menu", "Open")
-    dpgettext("other", "menu", "Open")
-    pgettext("menu", "Open")
-    dnpgettext("app", "disk", "%d file", "%d files", n)
-    dgettext("app", label)
-    """
-  stdout = """
-    fr.po: 3 new, 0 doubtful, 0 retired, 0 restored
-      new       "%d page" / "%d pages"
-      new       "Open" in "menu"
-      new       "%d file" / "%d files" in "disk"
-
-    """
-  stderr = "msgupdate: own/m.py:7: warning: skipped a call whose message isn't literal text\n"
-  with_project(() => {
-    write_file("own/m.py", source)
-    write_file("fr.po", "{french_header}\nmsgid \"Save\"\nmsgstr \"Enregistrer\"\n")
-    expect run_command("own fr.po") == CommandResult { stdout, stderr }
-  })
-}
-
-test "a catalog with a NUL is refused, with the NUL's line, and nothing is written" with scenarios {
-  (entry, line) = each(
-    ("msgid \"Save\\0x\"\nmsgstr \"Enregistrer\"\n", 6),
-    ("#~ msgid \"Quit\"\n#~ msgstr \"\"\n#~ \"Quit\\x00ter\"\n", 8),
-  )
-  before = "{french_header}\n{entry}"
-  stderr = "msgupdate: fr.po:{line}: a string can't have a NUL, since gettext would end it there\n"
-  with_project(() => {
-    write_file("own/m.py", `_("Save")`)
-    write_file("de.po", "")
-    write_file("fr.po", before)
-    expect run_command("own de.po fr.po") == CommandResult { exit_code: 1, stderr }
-    expect read_file("de.po") == "" and read_file("fr.po") == before
-  })
-}
-
-test "an escape that only looks like a NUL is accepted" with scenarios {
-  entry = [`msgid "Type \\0 for the match"`, `msgstr "Tapez\040\\0 pour le tout"`].join("\n")
-  with_project(() => {
-    write_file("own/m.py", `_(r"Type \0 for the match")`)
-    write_file("fr.po", "{french_header}\n{entry}\n")
-    expect run_command("own fr.po")
-      == CommandResult { stdout: "fr.po: 0 new, 0 doubtful, 0 retired, 0 restored\n" }
-  })
-}
-
-// Updates own.po from own/m.py. A second run has to list the same doubts, and change no byte.
-fn expect_report(source: Str, catalog: Str, report: Str) {
-  write_file("own/m.py", source)
-  write_file("own.po", catalog)
-  expect run_command("own own.po") == CommandResult { stdout: "own.po: {report}\n" }
-
-  saved = read_file("own.po")
-  again = run_command("own own.po")
-  expect again.exit_code == 0 and read_file("own.po") == saved
-  expect again.stdout.lines()[1..] == report.lines().filter(line => line.starts_with("  doubtful"))
-}
-
-test "a header isn't changed if the next field has run into its Content-Type" with scenarios {
-  (content_type, next_field) = each(
-    ("text/plain", "Plural-Forms: nplurals=3; plural=n==1?0:n<5?1:2;"),
-    ("text/plain; charset=CHARSET; ", "Language: pl"),
-  )
-  before = "msgid \"\"\nmsgstr \"\"\n\"Content-Type: {content_type}\"\n\"{next_field}\\n\"\n"
-    + counted("file", ["%d plik", "%d pliki", "%d plikow"])
-  problem = `the header's Content-Type has a second colon, so a \n may be missing after it`
-  with_project(() => {
-    write_file("own/m.py", counting(["file"]))
-    write_file("de.po", "")
-    write_file("pl.po", before)
-    expect run_command("own de.po pl.po")
-      == CommandResult { exit_code: 1, stderr: "msgupdate: pl.po: {problem}\n" }
-    expect read_file("de.po") == "" and read_file("pl.po") == before
-  })
-}
-
-test "a file with a note may end with a backslash and then a line of spaces" with scenarios {
-  report = """
-    1 new, 0 doubtful, 0 retired, 0 restored
-      new       "Save"
-    """
-  with_project(() => {
-    expect_report("# Translators: a button\nprint(_(\"Save\")) \\\n    ", "", report)
-    expect read_file("own.po")
-      == "{header_entry}\n#. Translators: a button\n#: m.py:2\nmsgid \"Save\"\nmsgstr \"\"\n"
-  })
 }

@@ -1,0 +1,60 @@
+// Finding the messages in the source.
+import server/scenarios { read_file, run_command }
+import ../main { with_files }
+import ./helpers { expect_report, header_entry, read_catalog, with_french }
+
+test "a team can name its own functions and its own tag" with scenarios {
+  source = "# i18n: short\ntr('a')\ntrn(n, 'b', 'bs', 'c')"
+  japanese = "msgid \"\"\nmsgstr \"Plural-Forms: nplurals=1; plural=0;\""
+  with_files([("app/a.py", source), ("ja.po", japanese)], () => {
+    expect run_command("app ja.po -k tr -k trn:2,3,4c --note-tag i18n:").exit_code == 0
+    expect read_catalog("ja.po").ends_with("""
+      #. i18n: short
+      #: a.py:2
+      msgid "a"
+      msgstr ""
+
+      #: a.py:3
+      msgctxt "c"
+      msgid "b"
+      msgid_plural "bs"
+      msgstr[0] ""
+
+      """)
+  })
+}
+
+test "a call with a domain keeps its message in use, whatever the domain is" with scenarios {
+  source = """
+    dgettext("app", "Save")
+    gettext.dngettext(DOMAIN, "%d page", "%d pages", n)
+    dpgettext("app", "menu", "Open")
+    dpgettext("other", "menu", "Open")
+    pgettext("menu", "Open")
+    dnpgettext("app", "disk", "%d file", "%d files", n)
+    dgettext("app", label)
+    """
+  report = """
+    fr.po: 3 new, 0 doubtful, 0 retired, 0 restored
+      new       "%d page" / "%d pages"
+      new       "Open" in "menu"
+      new       "%d file" / "%d files" in "disk"
+    """
+  stderr = "msgupdate: app/m.py:7: warning: skipped a call whose message isn't literal text\n"
+  with_french(source, "\nmsgid \"Save\"\nmsgstr \"Enregistrer\"\n", () => {
+    expect_report("app fr.po", report, stderr)
+  })
+}
+
+test "a file with a note may end with a backslash and then a line of spaces" with scenarios {
+  report = """
+    fr.po: 1 new, 0 doubtful, 0 retired, 0 restored
+      new       "Save"
+    """
+  source = "# Translators: a button\nprint(_(\"Save\")) \\\n    "
+  with_files([("app/m.py", source), ("fr.po", "")], () => {
+    expect_report("app fr.po", report)
+    expect read_file("fr.po")
+      == "{header_entry}\n#. Translators: a button\n#: m.py:2\nmsgid \"Save\"\nmsgstr \"\"\n"
+  })
+}
