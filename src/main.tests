@@ -1,54 +1,13 @@
-// These tests run the real main on a simulated machine.
+// The command line, and what stops a run. These tests run the real main on a simulated machine, and
+// so do those in end_to_end/, which has a file for each other subject.
 import file_details
 import system { FakeDisk, FakeEnv }
-import server/scenarios {
-  CommandResult, check_all_or_nothing, check_concurrent, main_host, read_file, run_command,
-  write_file,
-}
-import ./end_to_end/helpers { header_entry }
-
-const french = """
-  {header_entry}
-  msgid "Open"
-  msgstr "Ouvrir"
-
-  msgid "Print"
-  msgstr "Imprimer"
-
-  """
-
-const updated_french = """
-  {header_entry}
-  #. Translators: a verb
-  #: main.py:2
-  msgid "Open"
-  msgstr "Ouvrir"
-
-  #: ui/menu.py:1
-  msgid "Quit"
-  msgstr ""
-
-  #~ msgid "Print"
-  #~ msgstr "Imprimer"
-
-  """
+import server/scenarios { CommandResult, read_file, run_command, write_file }
+import ./end_to_end/project { french, updated_french, with_project }
 
 // Runs a scene on a machine that has the program and these files.
 pub fn with_files(files: [(Str, [u8])], scene: fn()) {
   scenarios.run(main, autostart: false, files: files, scene)
-}
-
-fn with_project(scene: fn()) {
-  with_files(
-    [
-      ("app/main.py", "# Translators: a verb\n_('Open')"),
-      ("app/ui/menu.py", "_('Quit')"),
-      ("app/notes.txt", "_('Not Python')"),
-      ("next/main.py", "_('Print')"),
-      ("fr.po", french),
-    ],
-    scene,
-  )
 }
 
 test "a catalog is updated, and a second run leaves it as it is" with scenarios {
@@ -76,30 +35,11 @@ test "each catalog gets its own report" with scenarios {
   })
 }
 
-test "a catalog that can't be saved isn't reported, and the others are still saved" with scenarios {
+test "a dry run lists the same changes, and saves nothing" with scenarios {
   with_project(() => {
-    write_file("de.po", "")
-    main_host().edit_disk(disk => { disk.failing_changes = [0] })
-    result = run_command("app de.po fr.po")
-    expect result.exit_code == 3 and result.stderr.starts_with("msgupdate: couldn't save de.po: ")
-    expect result.stdout.starts_with("fr.po: ") and not result.stdout.contains("de.po")
-    expect read_file("de.po") == "" and read_file("fr.po") == updated_french
-  })
-}
-
-test "a catalog that's up to date keeps its translator's layout" with scenarios {
-  with_project(() => {
-    wrapped = updated_french.replace(`"Ouvrir"`, "\"Ouv\"\n\"rir\"").replace("\n", "\r\n")
-    write_file("fr.po", wrapped)
-    expect run_command("app fr.po").exit_code == 0 and read_file("fr.po") == wrapped
-  })
-}
-
-test "an empty file starts a new language, and a catalog may be named twice" with scenarios {
-  with_project(() => {
-    write_file("de.po", "")
-    expect run_command("next de.po ./de.po").exit_code == 0
-    expect read_file("de.po") == "{header_entry}\n#: main.py:1\nmsgid \"Print\"\nmsgstr \"\"\n"
+    dry_run = run_command("--dry-run app fr.po")
+    expect read_file("fr.po") == french
+    expect dry_run == run_command("app fr.po")
   })
 }
 
@@ -118,6 +58,21 @@ test "a file that's excluded isn't parsed" with scenarios {
     write_file("app/old/a.py", "print 'Python 2'")
     expect run_command("app fr.po --exclude old").exit_code == 0
       and read_file("fr.po") == updated_french
+  })
+}
+
+test "a wrong command line is refused" with scenarios {
+  with_project(() => {
+    expect run_command(each("app", "app fr.po -k tr:0")).exit_code == 2
+  })
+}
+
+test "two different keywords for one function are refused, since only one could be used"
+    with scenarios {
+  with_project(() => {
+    write_file("app/x.py", "tr('file', 'files', n)")
+    expect run_command("app fr.po -k tr:1,2 -k tr").exit_code == 2 and read_file("fr.po") == french
+    expect run_command("app fr.po -k tr:1 -k tr").exit_code == 0
   })
 }
 
@@ -145,50 +100,17 @@ test "a mistake stops the run before anything is written" with scenarios {
   })
 }
 
-test "a wrong command line is refused" with scenarios {
-  with_project(() => {
-    expect run_command(each("app", "app fr.po -k tr:0")).exit_code == 2
-  })
-}
+test "source that can't be read stops the run, so that its messages aren't retired"
+    with Env = FakeEnv.new(), Fs, Disk, FileInfo, FileControl = FakeDisk.new() {
+  Env.arguments = ["app", "fr.po"]
+  Fs.files["app/a.py"] = copy "_('Open')".bytes
+  Fs.files["app/ui/b.py"] = copy "_('Print')".bytes
+  io.save("fr.po", french)
+  file_details.chmod(if each(true, false) { "app/ui" } else { "app/ui/b.py" }, 0)
 
-test "two different keywords for one function are refused, since only one could be used"
-    with scenarios {
-  with_project(() => {
-    write_file("app/x.py", "tr('file', 'files', n)")
-    expect run_command("app fr.po -k tr:1,2 -k tr").exit_code == 2 and read_file("fr.po") == french
-    expect run_command("app fr.po -k tr:1 -k tr").exit_code == 0
-  })
-}
-
-test "a dry run lists the same changes, and saves nothing" with scenarios {
-  with_project(() => {
-    dry_run = run_command("--dry-run app fr.po")
-    expect read_file("fr.po") == french
-    expect dry_run == run_command("app fr.po")
-  })
-}
-
-test "whatever fails, a catalog is the old one or the new one" with scenarios {
-  with_project(() => check_all_or_nothing("app fr.po"))
-}
-
-test "two runs at once act as if one ran after the other" with scenarios {
-  with_project(() => check_concurrent("app fr.po", "next fr.po", busy: ["changed"]))
-}
-
-test "whatever fails, a catalog is merged and pruned or else left as it was" with scenarios {
-  with_project(() => {
-    write_file("reworded/main.py", "_('Open…')")
-    expect run_command("--prune -n reworded fr.po").stdout.contains(", 1 pruned")
-    check_all_or_nothing("--prune reworded fr.po")
-  })
-}
-
-test "a run that prunes and another at once act as if one ran after the other" with scenarios {
-  with_project(() => {
-    write_file("reworded/main.py", "_('Open…')")
-    check_concurrent("--prune reworded fr.po", "app fr.po", busy: ["changed"])
-  })
+  options = cli.read<Options>("msgupdate")
+  expect plan_catalogs(options) fails io.Error { reason: :denied, .. }
+  expect run(options) == 1 and io.read_text("fr.po") == french
 }
 
 test "a translator's save during a run isn't overwritten"
@@ -201,17 +123,4 @@ test "a translator's save during a run isn't overwritten"
   io.save("fr.po", french)
   expect save(plans[0]) fails io.Error { reason: :changed, .. }
   expect io.read_text("fr.po") == french
-}
-
-test "source that can't be read stops the run, so that its messages aren't retired"
-    with Env = FakeEnv.new(), Fs, Disk, FileInfo, FileControl = FakeDisk.new() {
-  Env.arguments = ["app", "fr.po"]
-  Fs.files["app/a.py"] = copy "_('Open')".bytes
-  Fs.files["app/ui/b.py"] = copy "_('Print')".bytes
-  io.save("fr.po", french)
-  file_details.chmod(if each(true, false) { "app/ui" } else { "app/ui/b.py" }, 0)
-
-  options = cli.read<Options>("msgupdate")
-  expect plan_catalogs(options) fails io.Error { reason: :denied, .. }
-  expect run(options) == 1 and io.read_text("fr.po") == french
 }
