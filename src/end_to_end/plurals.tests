@@ -125,3 +125,56 @@ test "a blank form needs review without Plural-Forms too" with scenarios {
   source = counting(["page", "day"])
   with_files([("app/m.py", source), ("de.po", before)], () => expect_report("app de.po", report))
 }
+
+test "a message that gains or loses a plural keeps all of its translation, for review"
+    with scenarios {
+  source = """
+    _("file")
+    ngettext("page", "pages", n)
+    """
+  before = """
+    {polish_header}
+    msgid "file"
+    msgid_plural "files"
+    msgstr[0] "plik"
+    msgstr[1] "pliki"
+    msgstr[2] "plików"
+
+    msgid "page"
+    msgstr "strona"
+
+    msgid "Draft"
+    msgstr ""
+    """
+  after = """
+    {polish_header}
+    # Unused plural form: "pliki"
+    # Unused plural form: "plików"
+    #: m.py:1
+    #, fuzzy
+    #| msgid "file"
+    #| msgid_plural "files"
+    msgid "file"
+    msgstr "plik"
+
+    #: m.py:2
+    #, fuzzy
+    #| msgid "page"
+    msgid "page"
+    msgid_plural "pages"
+    msgstr[0] "strona"
+    msgstr[1] ""
+    msgstr[2] ""
+
+    """
+  report = """
+    pl.po: 0 new, 2 doubtful, 1 retired, 0 restored
+      doubtful  "file" (was "file" / "files")
+      doubtful  "page" / "pages" (was "page")
+      retired   "Draft"
+    """
+  with_files([("app/m.py", source), ("pl.po", before)], () => {
+    expect_report("app pl.po", report)
+    expect read_file("pl.po") == after
+  })
+}

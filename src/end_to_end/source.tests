@@ -1,5 +1,5 @@
 // Finding the messages in the source.
-import server/scenarios { read_file, run_command }
+import server/scenarios { read_file, run_command, write_file }
 import ../main { with_files }
 import ./helpers { expect_report, header_entry, read_catalog, with_french }
 
@@ -56,5 +56,50 @@ test "a file with a note may end with a backslash and then a line of spaces" wit
     expect_report("app fr.po", report)
     expect read_file("fr.po")
       == "{header_entry}\n#. Translators: a button\n#: m.py:2\nmsgid \"Save\"\nmsgstr \"\"\n"
+  })
+}
+
+test "a method and a sum of texts are found, and a note for no message gets a warning"
+    with scenarios {
+  source = """
+    # i18n: a verb
+    self.tr("Open")
+    trn(n, "%d disk", "%d disks", "drive")
+    tr("Save " + "all")
+    # i18n: for no message
+    x = 1
+    """
+  report = """
+    fr.po: 3 new, 0 doubtful, 0 retired, 0 restored
+      new       "Open"
+      new       "%d disk" / "%d disks" in "drive"
+      new       "Save all"
+    """
+  problem = "skipped a note for translators that isn't beside or above a message"
+  stderr = "msgupdate: app/m.py:5: warning: {problem}\n"
+  with_files([("app/m.py", source), ("fr.po", "")], () => {
+    expect_report("-k tr -k trn:2,3,4c --note-tag i18n: app fr.po", report, stderr)
+    expect read_catalog("fr.po").contains("\n#. i18n: a verb\n#: m.py:2\nmsgid \"Open\"\n")
+  })
+}
+
+test "only the .py files that aren't excluded are read, so other files' messages are retired"
+    with scenarios {
+  entries = """
+    msgid "Open"
+    msgstr "Ouvrir"
+    msgid "Close"
+    msgstr "Fermer"
+    """
+  report = """
+    fr.po: 0 new, 0 doubtful, 1 retired, 0 restored
+      retired   "Close"
+    """
+  with_french(`_("Open")`, entries, () => {
+    write_file("app/tests/t.py", "print 'Python 2'")
+    write_file("app/.venv/v.py", `_("Hidden")`)
+    write_file("app/env/site-packages/p.py", `_("Theirs")`)
+    write_file("app/window.pyw", `_("Close")`)
+    expect_report("-x tests/ app fr.po", report)
   })
 }
