@@ -1,9 +1,7 @@
-import ./catalog { MessageKey }
+import ./shorthand
 
-// A message is written as id/plural, and only needs its id.
 fn is_faulty(message: Str, form: Str, flags: List<Text> = []) -> Bool {
-  (id, plural) = message.cut('/')
-  has_faulty_form(Wording { key: MessageKey { id }, plural }, Translation { forms: [form], flags })
+  has_faulty_form(shorthand.wording(message), Translation { forms: [form], flags })
 }
 
 test "a form may lay its placeholders out in its own way" {

@@ -1,19 +1,17 @@
 import ./catalog
-import ./po_reader
 import ./po_writer
+import ./shorthand
 
-// Merges messages into a catalog, by default one with three plural forms. In both catalogs, '
-// stands for a quote. A message is written as context|id/plural, and only needs its id.
+// Merges messages into a catalog, by default one with three plural forms. The messages and both
+// catalogs are in shorthand.
 fn merged(file: Str, wordings: [Str], plural_count: PluralCount? = 3) -> Text {
   var messages = Messages()
-  for wording in wordings {
-    (key, plural) = wording.cut('/')
-    (first, second) = key.cut('|')
-    context: Text? = if second is none { none } else { first }
-    messages[MessageKey { context, id: second else first }] = Message { plural }
+  for written in wordings {
+    wording = shorthand.wording(written)
+    messages[wording.key] = Message { plural: wording.plural }
   }
 
-  entries = merge(po_reader.read(file.replace("'", "\"")).entries, messages, plural_count)
+  entries = merge(shorthand.entries(file), messages, plural_count)
   po_writer.write(catalog.Catalog { entries }).replace("\"", "'").trim()
 }
 

@@ -1,6 +1,7 @@
 import random
 import ./layouts
 import ./po_writer { write }
+import ./shorthand
 
 const every_part = """
   # French
@@ -79,7 +80,7 @@ test "a flag that gettext would join to the next line is refused" {
 
 expect read("") == Catalog {}
 
-// In each file, ' stands for a quote and ; for a line break.
+// Each file is in shorthand.
 table Mistake    | file: Str                                         | line: Int | problem: Problem {
   conflict       | "msgid 'a';<<<<<<< HEAD;msgstr 'b'"               | 2         | :bad_string
   hidden_entry   | "#: a:1\rmsgid 'a'\rmsgstr 'b';msgid 'c';msgstr ''" | 1       | :lone_cr
@@ -106,7 +107,7 @@ fn refusal_of(file: Str) -> Malformed? {
 
 test "a mistake is refused, with its line" {
   mistake = each(Mistake.all)
-  expect refusal_of(mistake.file.replace("'", "\"").replace(";", "\n"))
+  expect refusal_of(shorthand.po_file(mistake.file))
     == Malformed { line: mistake.line, problem: mistake.problem }
 }
 

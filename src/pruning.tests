@@ -1,9 +1,8 @@
-import ./po_reader
+import ./shorthand
 
-// Returns the texts of the entries that pruning drops. In the catalog, ' stands for a quote and ;
-// for a line break.
+// Returns the texts of the entries that pruning drops.
 fn dropped_from(file: Str) -> Text {
-  entries = po_reader.read(file.replace("'", "\"").replace(";", "\n")).entries
+  entries = shorthand.entries(file)
   kept = prune(entries)
   entries.keys().filter(key => not kept.has(key)).map(key => key.id).join(", ")
 }

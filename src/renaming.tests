@@ -1,13 +1,11 @@
 import ./catalog { Message, Translation }
+import ./shorthand
 
-// A message is written as id/plural, and only needs its id.
 fn carried_form(before: Str, after: Str, form: Str, flags: List<Text> = []) -> Text {
-  (old_id, old_plural) = before.cut('/')
-  (id, plural) = after.cut('/')
+  earlier = shorthand.wording(before)
   translation = Translation { forms: [form], flags }
-  entry = Entry { message: Message { plural: old_plural }, translation }
-  wording = Wording { key: MessageKey { id }, plural }
-  renamed_copy(MessageKey { id: old_id }, entry, wording).translation.forms[0]
+  entry = Entry { message: Message { plural: earlier.plural }, translation }
+  renamed_copy(earlier.key, entry, shorthand.wording(after)).translation.forms[0]
 }
 
 test "the one new name replaces the one old name, in placeholders alone" {

@@ -1,11 +1,7 @@
-import ./po_reader
+import ./shorthand
 
-// In both catalogs, ' stands for a quote and ; for a line break.
 fn report_of(old_file: Str, new_file: Str) -> Text {
-  [was, now] = [old_file, new_file].map(
-    file => po_reader.read(file.replace("'", "\"").replace(";", "\n"))
-  ) else panic("there are two catalogs")
-  describe(was.entries, now.entries)
+  describe(shorthand.entries(old_file), shorthand.entries(new_file))
 }
 
 const before = """

@@ -1,14 +1,12 @@
-import ./catalog { MessageKey }
+import ./shorthand
 
-// A message is written as id/plural, and only needs its id.
 fn flags_after(message: Str, before: Str) -> Text {
-  (id, plural) = message.cut('/')
   var flags = List<Text>()
   if not before.is_empty() {
     for flag in before.split(',') { flags.push(flag) }
   }
 
-  updated(Wording { key: MessageKey { id }, plural }, flags).join(",")
+  updated(shorthand.wording(message), flags).join(",")
 }
 
 test "a message has a style if both its texts are valid, and either has a placeholder" {
