@@ -3,33 +3,23 @@
 import gettext
 import io
 import itertools
-import os
-import shutil
-import subprocess
-import sys
 from pathlib import Path
 
-for tool in ["msgconv", "msgfmt"]:
-    if not shutil.which(tool):
-        Path(os.environ["SKIP_FILE"]).write_text(f"{tool} isn't installed")
-        sys.exit()
+from helpers import msgupdate, run_tool, skip_without
+
+skip_without("msgconv", "msgfmt")
 
 LANGUAGE = "Language: fr"
 UNSET = [f"Content-Type: text/plain{charset}" for charset in ["", "; charset=ASCII", "; charset=CHARSET"]]
 UTF8 = "Content-Type: text/plain; charset=utf-8"
 OTHERS = ["Content-Type: text/plain; charset=KOI8-R", "X-Was: charset=ASCII", "X-Was: charset=KOI8-R"]
 
-
-def run(*command, input):
-    return subprocess.run(command, input=input, capture_output=True).stdout
-
-
 Path("app").mkdir()
 Path("app/main.py").write_text("_('é')", encoding="utf-8")
 for lines in itertools.product([LANGUAGE, UTF8, *UNSET, *OTHERS], repeat=2):
     before = 'msgid ""\nmsgstr ""\n' + "".join(f'"{line}\\n"\n' for line in lines)
     Path("fr.po").write_text(before)
-    result = subprocess.run([os.environ["PROGRAM"], "app", "fr.po"], capture_output=True)
+    result = msgupdate("app", "fr.po", check=False)
 
     # A header may only be refused if it names another charset, or has two Content-Types that may differ.
     declarations = [line for line in lines if line != LANGUAGE]
@@ -40,6 +30,6 @@ for lines in itertools.product([LANGUAGE, UTF8, *UNSET, *OTHERS], repeat=2):
 
     assert result.returncode == 0, lines
     translated = Path("fr.po").read_bytes().removesuffix(b'""\n') + '"è"\n'.encode()
-    assert 'msgid "é"\nmsgstr "è"'.encode() in run("msgconv", "-t", "UTF-8", input=translated), lines
-    shown = gettext.GNUTranslations(io.BytesIO(run("msgfmt", "-o", "-", "-", input=translated)))
+    assert 'msgid "é"\nmsgstr "è"'.encode() in run_tool("msgconv", "-t", "UTF-8", input=translated), lines
+    shown = gettext.GNUTranslations(io.BytesIO(run_tool("msgfmt", "-o", "-", "-", input=translated)))
     assert shown.gettext("é") == "è", lines

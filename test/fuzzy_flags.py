@@ -1,15 +1,13 @@
 #!/usr/bin/env python3
 """Has GNU gettext say which comments mark a translation for review, and the built program agree."""
 import os
-import shutil
 import string
 import subprocess
-import sys
 from pathlib import Path
 
-if not shutil.which("msgfmt"):
-    Path(os.environ["SKIP_FILE"]).write_text("msgfmt isn't installed")
-    sys.exit()
+from helpers import msgupdate, skip_without
+
+skip_without("msgfmt")
 
 CHARACTERS = string.punctuation + " \t\v\fx"
 SHAPES = ["#{} fuzzy", "#, c-format\n#{} fuzzy", "#,{}fuzzy", "#, fuzzy{}\n"]
@@ -32,7 +30,7 @@ for comment in [shape.format(character) for shape in SHAPES for character in CHA
         continue
     marked += is_fuzzy
 
-    result = subprocess.run([os.environ["PROGRAM"], "app", "fr.po"], capture_output=True, text=True)
+    result = msgupdate("app", "fr.po", check=False)
     if any(line.startswith("#,") and "\\" in line for line in comment.split("\n")):
         assert result.returncode == 1, comment
     else:

@@ -6,9 +6,9 @@ The built program has to know them all, with no --keyword.
 import gettext
 import inspect
 import itertools
-import os
-import subprocess
 from pathlib import Path
+
+from helpers import msgupdate
 
 FIELDS = {"context": "msgctxt", "message": "msgid", "msgid1": "msgid", "msgid2": "msgid_plural"}
 OTHER_ARGUMENTS = ['"app"', '""', r'"\0\4"', "name", "find()"]  # for a domain or a count
@@ -23,7 +23,7 @@ for function, other in itertools.product(functions, OTHER_ARGUMENTS):
     call = f"{function}({', '.join(arguments)})"
     Path("app/main.py").write_text(f"# Translators: a note\n{call}")
     Path("fr.po").write_text("")
-    result = subprocess.run([os.environ["PROGRAM"], "app", "fr.po"], capture_output=True, text=True)
+    result = msgupdate("app", "fr.po", check=False)
     assert (result.returncode, result.stderr) == (0, ""), (call, result.stderr)
 
     fields = "".join(f'{FIELDS[name]} "{name}"\n' for name in parameters if name in FIELDS)

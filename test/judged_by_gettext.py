@@ -5,18 +5,14 @@ The program's proofs and its read-back check see a catalog through its own reade
 """
 import gettext
 import io
-import os
 import random
-import shutil
 import subprocess
-import sys
 from collections import Counter
 from pathlib import Path
 
-for tool in ["msgcat", "msgattrib", "msgfmt", "msgcmp", "xgettext"]:
-    if not shutil.which(tool):
-        Path(os.environ["SKIP_FILE"]).write_text(f"{tool} isn't installed")
-        sys.exit()
+from helpers import msgupdate, run_tool, skip_without
+
+skip_without("msgcat", "msgattrib", "msgfmt", "msgcmp", "xgettext")
 
 LAYOUTS = [[], ["--width=20"], ["--no-wrap"], ["--indent"], ["--strict"], ["--sort-output"], ["--indent", "--width=20"]]
 WORDS = ["save", "the", "file", "Größe", "語", '"quoted"', "C:\\", "#~", "msgstr", "two\nlines", "a\ttab", "\x1b"]
@@ -25,10 +21,6 @@ HEADER = r"""# Polish
 msgid ""
 msgstr "Language: pl\nContent-Type: text/plain; charset=UTF-8\nPlural-Forms: nplurals=3; plural=n%3;\n"
 """
-
-
-def run(*command, input=None):
-    return subprocess.run(command, input=input, check=True, stdout=subprocess.PIPE).stdout
 
 
 def any_text(rng, number):
@@ -61,16 +53,16 @@ def call(context, message, plural):
 
 def compiled(catalog):
     """Returns what an application would show, by its message and plural form."""
-    shown = gettext.GNUTranslations(io.BytesIO(run("msgfmt", "-o", "-", "-", input=catalog)))
+    shown = gettext.GNUTranslations(io.BytesIO(run_tool("msgfmt", "-o", "-", "-", input=catalog)))
     return shown._catalog
 
 
 def all_translations(catalog):
-    return compiled(run("msgattrib", "--clear-obsolete", "--clear-fuzzy", input=catalog))
+    return compiled(run_tool("msgattrib", "--clear-obsolete", "--clear-fuzzy", input=catalog))
 
 
 def comments(catalog):
-    lines = run("msgcat", "-", input=catalog).splitlines()
+    lines = run_tool("msgcat", "-", input=catalog).splitlines()
     return Counter(line.rstrip() for line in lines if line.startswith(b"# "))
 
 
@@ -91,10 +83,10 @@ for seed in range(3 * len(LAYOUTS)):
             case "reworded":
                 calls.append(call(context, message + "!", rng.choice([None, "others"])))
 
-    before = run("msgcat", *LAYOUTS[seed % len(LAYOUTS)], "-", input="\n".join(entries).encode())
+    before = run_tool("msgcat", *LAYOUTS[seed % len(LAYOUTS)], "-", input="\n".join(entries).encode())
     Path("pl.po").write_bytes(before.replace(b"\n", rng.choice([b"\n", b"\r\n"])))
     Path("app/main.py").write_text("".join(calls), encoding="utf-8")
-    run(os.environ["PROGRAM"], "app", "pl.po")
+    msgupdate("app", "pl.po")
     after = Path("pl.po").read_bytes()
 
     # No translation, plural form, header line or comment is lost.
@@ -103,7 +95,7 @@ for seed in range(3 * len(LAYOUTS)):
     assert comments(before) <= comments(after)
 
     # The application shows just the reviewed translations of the messages that haven't changed.
-    reviewed = compiled(run("msgattrib", "--clear-obsolete", input=before))
+    reviewed = compiled(run_tool("msgattrib", "--clear-obsolete", input=before))
     kept.add("")
     assert compiled(after) == {
         key: text for key, text in reviewed.items() if (key[0] if isinstance(key, tuple) else key) in kept
@@ -111,7 +103,7 @@ for seed in range(3 * len(LAYOUTS)):
 
     # The entries in use are the messages that xgettext finds.
     keywords = ["--keyword=pgettext:1c,2", "--keyword=npgettext:1c,2,3"]
-    run("xgettext", "--from-code=UTF-8", *keywords, "-o", "app.pot", "app/main.py")
+    run_tool("xgettext", "--from-code=UTF-8", *keywords, "-o", "app.pot", "app/main.py")
     command = ["msgcmp", "--use-fuzzy", "--use-untranslated", "pl.po", "app.pot"]
     comparison = subprocess.run(command, capture_output=True)
     assert (comparison.returncode, comparison.stderr) == (0, b""), comparison.stderr

@@ -5,11 +5,11 @@ The catalog has to hold just the messages that the running source asks for, with
 """
 import encodings
 import itertools
-import os
 import pkgutil
-import subprocess
 import sys
 from pathlib import Path
+
+from helpers import msgupdate
 
 FIRST_LINES = [
     [],
@@ -68,7 +68,7 @@ def calls_made_by(source):
 
 def update(folder):
     Path("fr.po").write_text("")
-    return subprocess.run([os.environ["PROGRAM"], folder, "fr.po"], capture_output=True, text=True)
+    return msgupdate(folder, "fr.po", check=False)
 
 
 Path("app").mkdir()

@@ -1,9 +1,9 @@
 #!/usr/bin/env python3
 """Runs the built program on a large project, in a release that rewords every tenth message."""
-import os
 import random
-import subprocess
 from pathlib import Path
+
+from helpers import msgupdate
 
 FILES, MESSAGES_PER_FILE, LANGUAGES = 1000, 20, 5
 
@@ -21,8 +21,7 @@ catalogs = [Path(f"language{n}.po") for n in range(LANGUAGES)]
 for catalog in catalogs:
     catalog.write_text("".join(f'msgid "{text}"\nmsgstr "{text.upper()}"\n\n' for text in before))
 
-command = [os.environ["PROGRAM"], "app", *catalogs]
-report = subprocess.run(command, check=True, capture_output=True, text=True).stdout
+report = msgupdate("app", *catalogs).stdout
 reworded = len(before) // 10
 assert report.count(f": 0 new, {reworded} doubtful, {reworded} retired, 0 restored\n") == LANGUAGES
 
@@ -34,11 +33,11 @@ for contents in updated:
     lines = {line.removeprefix("#~ ") for line in contents.splitlines()}
     assert all(f'msgstr "{text.upper()}"' in lines for text in before)
 
-subprocess.run(command, check=True, capture_output=True)
+msgupdate("app", *catalogs)
 assert [catalog.read_text() for catalog in catalogs] == updated
 
 # Pruning drops just the predecessors, which are all that's retired.
-report = subprocess.run([*command, "--prune"], check=True, capture_output=True, text=True).stdout
+report = msgupdate("app", *catalogs, "--prune").stdout
 assert report.count(f": 0 new, {reworded} doubtful, 0 retired, 0 restored, {reworded} pruned\n") == LANGUAGES
 listed = [line for line in report.splitlines() if line.startswith("  pruned ")]
 assert listed == [f'  pruned    "{text}"' for text in before[::10]] * LANGUAGES
@@ -46,7 +45,7 @@ assert listed == [f'  pruned    "{text}"' for text in before[::10]] * LANGUAGES
 pruned = [contents[: contents.index("\n#~ ")] for contents in updated]
 assert [catalog.read_text() for catalog in catalogs] == pruned
 
-subprocess.run([*command, "--prune"], check=True, capture_output=True)
+msgupdate("app", *catalogs, "--prune")
 assert [catalog.read_text() for catalog in catalogs] == pruned
 
 # One message with very many placeholders, of which one is renamed.
@@ -54,5 +53,5 @@ holes = " ".join(f"{{n{n}}} %(n{n})s" for n in range(50_000))
 Path("long").mkdir()
 Path("long/m.py").write_text(f'_("{holes} {{new}}")')
 Path("long.po").write_text(f'msgid "{holes} {{old}}"\nmsgstr "{{old}} {holes}"\n')
-subprocess.run([os.environ["PROGRAM"], "long", "long.po"], check=True, capture_output=True)
+msgupdate("long", "long.po")
 assert f'\nmsgstr "{{new}} {holes}"\n' in Path("long.po").read_text()

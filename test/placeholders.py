@@ -4,12 +4,12 @@
 Then Python formats each translation that was left unmarked, to see that none would crash.
 """
 import itertools
-import os
 import random
 import re
-import subprocess
 from collections import Counter
 from pathlib import Path
+
+from helpers import msgupdate
 
 PERCENT, BRACE = STYLES = ["python-format", "python-brace-format"]
 NAME = r"(?P<name>[A-Za-z0-9_.\[\]]+)"
@@ -112,12 +112,11 @@ calls = [f"{'_' if len(texts) == 1 else 'ngettext'}{(*texts, 1)}\n" for _, texts
 Path("app/main.py").write_text("".join(calls), encoding="utf-8")
 Path("fr.po").write_text("".join(entry(texts, forms, flags) for texts, _, forms, flags in cases), encoding="utf-8")
 
-command = [os.environ["PROGRAM"], "app", "fr.po"]
-report = subprocess.run(command, check=True, stdout=subprocess.PIPE, encoding="utf-8").stdout
+report = msgupdate("app", "fr.po").stdout
 listed = {line.split('"')[1] for line in report.splitlines() if line.endswith(" [placeholders]")}
 saved = Path("fr.po").read_bytes()
 entries = {block + "\n" for block in re.sub(r"(?m)^#[:|].*\n", "", saved.decode()).strip().split("\n\n")}
-subprocess.run(command, check=True, stdout=subprocess.DEVNULL)
+msgupdate("app", "fr.po")
 assert Path("fr.po").read_bytes() == saved
 
 seen = Counter()
