@@ -40,6 +40,8 @@ pub const header_key = MessageKey { id: "" }
 // How many plural forms a language has. No real one has more than six.
 pub type PluralCount = Int where 1 <= it <= 255
 
+pub fn Message.wording(self, key: MessageKey) -> Wording { Wording { key, plural: @plural } }
+
 pub fn Translation.has_text(self) -> Bool { @forms.any(form => not form.is_empty()) }
 
 pub fn Translation.is_partial(self) -> Bool { @has_text() and @forms.any(form => form.is_empty()) }

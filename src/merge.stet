@@ -68,7 +68,7 @@ pub fn merge(before: Entries, messages: Messages, plural_count: PluralCount?) ->
     }
 
     origin = if before.has(key) { some(key) } else { predecessors.find(key) }
-    wording = Wording { key, plural: message.plural }
+    wording = message.wording(key)
     merged[key] = Entry {
       message,
       translation: translation_for(wording, before, origin, plural_count),
@@ -116,24 +116,24 @@ spec fn is_merged(
 ) -> Bool {
   now.message == message
     and not now.is_retired
-    and is_fair_translation(key, before, message.plural, now.translation, count)
-    and rules.fits(now.translation, message.plural, count)
+    and is_fair_translation(before, rules.wording_of(key, now), now.translation, count)
+    and rules.fits(now.translation, rules.wording_of(key, now), count)
     and rules.is_guarded(rules.wording_of(key, now), now.translation)
 }
 
 spec fn is_fair_translation(
-  key: MessageKey,
   before: Entry?,
-  plural: Text?,
+  wording: Wording,
   now: Translation,
   count: PluralCount?,
 ) -> Bool {
   is_marked = now.needs_review or rules.is_blank(now)
   match before {
     none => is_marked
-    some(was) if was.message.plural == plural =>
-      rules.is_only_checked(was.translation, now, Wording { key, plural }, count)
-    some(was) => is_marked and rules.is_carried(key, was, now, Wording { key, plural }, count)
+    some(was) if was.message.plural == wording.plural =>
+      rules.is_only_checked(was.translation, now, wording, count)
+    some(was) => is_marked
+      and rules.is_carried(was.translation, rules.wording_of(wording.key, was), now, wording, count)
   }
 }
 
@@ -152,34 +152,40 @@ fn translation_for(
   plural_count: PluralCount?,
 ) -> Translation {
   claim if origin == wording.key or not before.has(wording.key) {
-    is_fair_translation(wording.key, before.get(wording.key), wording.plural, result, plural_count)
+    is_fair_translation(before.get(wording.key), wording, result, plural_count)
   }
 
   claim if origin != wording.key {
     rules.starts_from(before, origin, result, wording, plural_count)
   }
 
-  claim rules.fits(result, wording.plural, plural_count)
+  claim rules.fits(result, wording, plural_count)
   claim rules.is_guarded(wording, result)
 
   form_count = if wording.plural is none { 1 } else { plural_count else assumed_plural_count }
   key = origin else return guard_forms(wording, Translation { forms: List.filled(form_count, "") })
 
   entry = before[key]
-  translation = if wording == (Wording { key, plural: entry.message.plural }) {
+  earlier = entry.message.wording(key)
+  translation = if wording == earlier {
     entry.translation
   } else if key == wording.key {
     // It isn't renamed, since no copy would remain of what the translator wrote.
-    carry_over(key, entry, wording, plural_count)
+    carry_over(entry.translation, earlier, wording, plural_count)
   } else {
-    carry_over(key, renaming.renamed_copy(key, entry, wording), wording, plural_count)
+    carry_over(
+      renaming.renamed_copy(entry.translation, earlier, wording),
+      earlier,
+      wording,
+      plural_count,
+    )
   }
 
   checked = fit_and_guard(wording, translation, plural_count)
   proof if key != wording.key {
     stays_carried(
-      key,
-      renaming.renamed_copy(key, entry, wording),
+      renaming.renamed_copy(entry.translation, earlier, wording),
+      earlier,
       translation,
       checked,
       wording,
@@ -192,16 +198,16 @@ fn translation_for(
 
 // Fitting and guarding a carried translation undo nothing that carrying it did.
 proof fn stays_carried(
-  key: MessageKey,
-  was: Entry,
+  was: Translation,
+  earlier: Wording,
   carried: Translation,
   now: Translation,
   wording: Wording,
   count: PluralCount?,
 ) {
   require rules.is_only_checked(carried, now, wording, count)
-  claim if rules.is_carried(key, was, carried, wording, count) {
-    rules.is_carried(key, was, now, wording, count)
+  claim if rules.is_carried(was, earlier, carried, wording, count) {
+    rules.is_carried(was, earlier, now, wording, count)
   }
 }
 
@@ -211,22 +217,22 @@ fn fit_and_guard(
   plural_count: PluralCount?,
 ) -> Translation {
   claim rules.is_only_checked(translation, result, wording, plural_count)
-  claim rules.fits(result, wording.plural, plural_count)
+  claim rules.fits(result, wording, plural_count)
   claim rules.is_guarded(wording, result)
   claim if rules.is_blank(translation) { rules.is_blank(result) }
 
   if wording.plural is not none and plural_count is some(count) {
-    return guard_forms(wording, fit(translation, count))
+    return guard_forms(wording, fit(translation, wording, count))
   }
 
   guard_forms(wording, translation)
 }
 
 // Returns a plural translation with the header's number of forms, or as near as its text allows.
-fn fit(translation: Translation, count: PluralCount) -> Translation {
-  // The rules only ask whether there's a plural, so "" stands for any.
-  claim rules.keeps_work(translation, result, "")
-  claim rules.fits(result, "", count)
+fn fit(translation: Translation, wording: Wording, count: PluralCount) -> Translation {
+  proved require wording.plural is not none
+  claim rules.keeps_work(translation, result, wording)
+  claim rules.fits(result, wording, count)
   claim if translation.forms.size == count {
     result == translation
   } else if translation.needs_review or rules.is_blank(translation) {
@@ -281,17 +287,17 @@ fn retire(entry: Entry) -> Entry {
   Entry { ..entry, message: Message { plural: entry.message.plural }, is_retired: true }
 }
 
-// Returns an entry's translation, made to fit a message with other wording.
+// Returns a translation of the earlier wording, made to fit a message with other wording.
 fn carry_over(
-  key: MessageKey,
-  entry: Entry,
+  translation: Translation,
+  earlier: Wording,
   wording: Wording,
   plural_count: PluralCount?,
 ) -> Translation {
-  claim rules.is_carried(key, entry, result, wording, plural_count)
+  claim rules.is_carried(translation, earlier, result, wording, plural_count)
   claim result.needs_review or rules.is_blank(result)
 
-  var carried = copy entry.translation
+  var carried = copy translation
   carried.flags = style_flags.carried(wording, carried.flags)
   if wording.plural is not none {
     carried.forms.grow_to(plural_count else assumed_plural_count, "")
@@ -299,11 +305,9 @@ fn carry_over(
     carried.unused_forms.append(carried.forms.split_off(1).filter(form => not form.is_empty()))
   }
 
-  if entry.translation.has_text() {
+  if translation.has_text() {
     // If it was never reviewed, the reviewer still needs the wording that it was first made for.
-    if not carried.needs_review or carried.made_for is none {
-      carried.made_for = Wording { key, plural: entry.message.plural }
-    }
+    if not carried.needs_review or carried.made_for is none { carried.made_for = earlier }
 
     carried.needs_review = true
   }

@@ -5,6 +5,7 @@ part proofs/po_reader
 import ./catalog { Catalog, Entry, Message, MessageKey, Translation, Wording, header_key }
 import ./po_writer { unused_form_prefix }
 import ./quoting { unquote }
+import ./rules
 
 pub table Problem | message: Str {
   not_utf8        | "this isn't UTF-8 (msgconv -t UTF-8 converts a catalog)"
@@ -154,9 +155,7 @@ fn read_entry(block: Block) -> (MessageKey, Entry) {
   wording = take_wording(edit fields, first.number)
   var forms = List<Text>()
   loop {
-    invariant wording_text(wording.key, wording.plural)
-        + joined(forms)
-        + contents_of(fields.items())
+    invariant wording_text(wording) + joined(forms) + contents_of(fields.items())
       == strings_on(block.code)
 
     keyword = if wording.plural is none { "msgstr" } else { "msgstr[{forms.size}]" }
@@ -265,8 +264,7 @@ fn string_on(line: Line) -> List<u8>? { unquote(line.text.trim_prefix(line.text.
 
 fn take_wording(edit fields: Deque<Field>, line: Int) -> Wording {
   claim if succeeds {
-    wording_text(result.key, result.plural) + contents_of(fields.items())
-      == contents_of((old fields).items())
+    wording_text(result) + contents_of(fields.items()) == contents_of((old fields).items())
   }
 
   context = take_field(edit fields, "msgctxt")

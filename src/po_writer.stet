@@ -23,7 +23,7 @@ fn entry_block(key: MessageKey, entry: Entry) -> Text {
   }
 
   prefix = if entry.is_retired { "#~ " } else { "" }
-  block.add(wording_fields(prefix, Wording { key, plural: entry.message.plural }))
+  block.add(wording_fields(prefix, entry.message.wording(key)))
   for index, form in entry.translation.forms {
     block.add(
       field(prefix, if entry.message.plural is none { "msgstr" } else { "msgstr[{index}]" }, form)

@@ -54,13 +54,13 @@ fn carried_forms(entries: Entries) -> CarriedForms {
 fn is_redundant(key: MessageKey, entry: Entry, carried: CarriedForms) -> Bool {
   claim result
     == (entry.is_retired
-      and carried.get(Wording { key, plural: entry.message.plural }) is some(copies)
+      and carried.get(rules.wording_of(key, entry)) is some(copies)
       and every form: Text {
         if form != "" and rules.has_form(entry.translation, form) { copies.has(form) }
       })
 
   entry.is_retired
-    and carried.get(Wording { key, plural: entry.message.plural }) is some(copies)
+    and carried.get(entry.message.wording(key)) is some(copies)
     and all_forms(entry.translation).all(form => form.is_empty() or copies.has(form))
 }
 

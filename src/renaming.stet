@@ -1,38 +1,32 @@
 // Follows a placeholder's new name into the translation that's carried to a reworded message.
-import ./catalog { Entry, MessageKey, Translation, Wording }
+import ./catalog { Translation, Wording }
 import ./placeholders { Piece, Style }
 import ./style_flags
 
 data Renaming { gone: Text, come: Text }
 
-// Returns a copy of the predecessor `entry`, whose key is `origin`, for a message with this
-// wording.
-pub fn renamed_copy(origin: MessageKey, entry: Entry, wording: Wording) -> Entry {
-  spec was = entry.translation.forms
-  claim result == Entry {
-    ..entry,
-    translation: Translation { ..entry.translation, forms: result.translation.forms },
-  }
-
-  claim result.translation.forms.size == was.size
-  claim every index, now in result.translation.forms {
+// Returns a copy of a predecessor's translation, for the message that has the later wording.
+pub fn renamed_copy(translation: Translation, earlier: Wording, later: Wording) -> Translation {
+  spec was = translation.forms
+  claim result == Translation { ..translation, forms: result.forms }
+  claim result.forms.size == was.size
+  claim every index, now in result.forms {
     (now == "") == (was[index] == "")
-      and if index > 0 and wording.plural is none {
+      and if index > 0 and later.plural is none {
         now == was[index]
       } else {
         only_names_differ(was[index], now)
       }
   }
 
-  earlier = Wording { key: origin, plural: entry.message.plural }
-  percent = renaming_between(earlier, wording, entry.translation.flags, :percent)
-  brace = renaming_between(earlier, wording, entry.translation.flags, :brace)
+  percent = renaming_between(earlier, later, translation.flags, :percent)
+  brace = renaming_between(earlier, later, translation.flags, :brace)
 
-  var renamed = copy entry
-  for index, form in entry.translation.forms {
+  var renamed = copy translation
+  for index, form in translation.forms {
     // With no plural, the forms after the first are about to become unused ones.
-    if index == 0 or wording.plural is not none {
-      renamed.translation.forms[index] = rename(rename(form, :percent, percent), :brace, brace)
+    if index == 0 or later.plural is not none {
+      renamed.forms[index] = rename(rename(form, :percent, percent), :brace, brace)
     }
   }
 

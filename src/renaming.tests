@@ -1,11 +1,8 @@
-import ./catalog { Message, Translation }
 import ./shorthand
 
 fn carried_form(before: Str, after: Str, form: Str, flags: List<Text> = []) -> Text {
-  earlier = shorthand.wording(before)
   translation = Translation { forms: [form], flags }
-  entry = Entry { message: Message { plural: earlier.plural }, translation }
-  renamed_copy(earlier.key, entry, shorthand.wording(after)).translation.forms[0]
+  renamed_copy(translation, shorthand.wording(before), shorthand.wording(after)).forms[0]
 }
 
 test "the one new name replaces the one old name, in placeholders alone" {

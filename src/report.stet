@@ -37,7 +37,7 @@ fn items_of(before: Entries, after: Entries) -> List<Item> {
   var items = List<Item>()
   for key, entry in after {
     status = status_in_use(before.get(key), entry) else continue
-    wording = Wording { key, plural: entry.message.plural }
+    wording = entry.message.wording(key)
     var description = describe_wording(wording)
     if status is :doubtful and entry.translation.made_for is some(earlier) {
       description.add(" (was {describe_wording(earlier)})")
@@ -53,7 +53,7 @@ fn items_of(before: Entries, after: Entries) -> List<Item> {
   // An entry that nobody worked on is dropped, so it's only in `before`.
   for key, entry in before {
     if entry.is_retired or after.get(key)?.is_retired == false { continue }
-    description = describe_wording(Wording { key, plural: entry.message.plural })
+    description = describe_wording(entry.message.wording(key))
     items.push(Item { status: :retired, description })
   }
 
@@ -66,7 +66,7 @@ fn pruned_items(merged: Entries, kept: Entries) -> List<Item> {
   var items = List<Item>()
   for key, entry in merged {
     if kept.has(key) { continue }
-    description = describe_wording(Wording { key, plural: entry.message.plural })
+    description = describe_wording(entry.message.wording(key))
     items.push(Item { status: :pruned, description })
   }
 

@@ -20,12 +20,12 @@ pub spec fn is_untouched(translation: Translation) -> Bool {
   is_blank(translation) and translation.unused_forms.size == 0 and translation.comments.size == 0
 }
 
-// Everything that a translator wrote in `was` is still in `now`, whose message has this plural.
-pub spec fn keeps_work(was: Translation, now: Translation, plural: Text?) -> Bool {
+// Everything that a translator wrote in `was` is still in `now`, whose message has this wording.
+pub spec fn keeps_work(was: Translation, now: Translation, wording: Wording) -> Bool {
   now.comments == was.comments
     and other_flags(now.flags) == other_flags(was.flags)
     and (now.needs_review or not was.needs_review)
-    and keeps_forms(was, now, plural)
+    and keeps_forms(was, now, wording)
     and (every form in was.forms {
       form == "" or now.forms.has(form) or now.unused_forms.has(form)
     })
@@ -33,9 +33,9 @@ pub spec fn keeps_work(was: Translation, now: Translation, plural: Text?) -> Boo
 
 // A form's position says which numbers it's shown for, so it stays there. Only a message with no
 // plural gives up any that have text, and no message gives up its first.
-spec fn keeps_forms(was: Translation, now: Translation, plural: Text?) -> Bool {
+spec fn keeps_forms(was: Translation, now: Translation, wording: Wording) -> Bool {
   kept = min(was.forms.size, now.forms.size)
-  may_shrink = if plural is none {
+  may_shrink = if wording.plural is none {
     kept == 1
   } else {
     kept >= 1 and every form in was.forms[kept..] { form == "" }
@@ -53,7 +53,7 @@ pub spec fn loses_nothing(before: Entries, after: Entries, prunes: Bool) -> Bool
   every key, was in before {
     is_untouched(was.translation)
       or (after.get(key) is some(now)
-        and keeps_work(was.translation, now.translation, now.message.plural))
+        and keeps_work(was.translation, now.translation, wording_of(key, now)))
       or (prunes and not after.has(key) and is_redundant(key, was, after))
   }
 }
@@ -135,12 +135,7 @@ pub spec fn leaves_the_rest(
   every key, message in messages {
     if before.get(key) is some(was) and was.message.plural == message.plural {
       after.get(key) is some(now)
-        and is_only_checked(
-          was.translation,
-          now.translation,
-          Wording { key, plural: message.plural },
-          count,
-        )
+        and is_only_checked(was.translation, now.translation, wording_of(key, was), count)
     }
   }
 }
@@ -157,7 +152,7 @@ pub spec fn is_only_checked(
   is_misfit = wording.plural is not none and count is some(wanted) and was.forms.size != wanted
   is_newly_marked =
     not was.needs_review and not is_blank(was) and (is_misfit or could_crash(wording, was))
-  keeps_work(was, now, wording.plural)
+  keeps_work(was, now, wording)
     and (is_misfit or (now.forms == was.forms and now.unused_forms == was.unused_forms))
     and are_flags_updated(wording, was.flags, now.flags)
     and (if has_right_flags(wording, was.flags) { now.flags == was.flags })
@@ -170,48 +165,47 @@ pub spec fn is_predecessor(before: Entries, messages: Messages, key: MessageKey)
   before.get(key) is some(was) and not is_blank(was.translation) and not messages.has(key)
 }
 
-// `now` has the work of the entry `was`, whose key is `origin`. If that has any text, it's marked
+// `now` has the work of `was`, which was for the earlier wording. If that has any text, it's marked
 // for review, and names the wording that the text was made for. A plural only loses blank forms to
 // fit the header.
 pub spec fn is_carried(
-  origin: MessageKey,
-  was: Entry,
+  was: Translation,
+  earlier: Wording,
   now: Translation,
   wording: Wording,
   count: PluralCount?,
 ) -> Bool {
-  is_still_doubtful = was.translation.needs_review and was.translation.made_for is not none
-  keeps_work(was.translation, now, wording.plural)
+  is_still_doubtful = was.needs_review and was.made_for is not none
+  keeps_work(was, now, wording)
     and has_only_own_flags(wording, now.flags)
-    and (if wording.plural is not none and count is none {
-      now.forms.size >= was.translation.forms.size
-    })
-    and (is_blank(was.translation)
+    and (if wording.plural is not none and count is none { now.forms.size >= was.forms.size })
+    and (is_blank(was)
       or (now.needs_review
-        and now.made_for is some(earlier)
-        and if is_still_doubtful {
-          was.translation.made_for == earlier
-        } else {
-          earlier.key == origin and earlier.plural == was.message.plural
-        }))
+        and if is_still_doubtful { now.made_for == was.made_for } else { now.made_for == earlier }))
 }
 
 // A new message has its predecessor's work, once any renaming has been followed.
 spec fn is_copied(
-  origin: MessageKey,
-  was: Entry,
+  was: Translation,
+  earlier: Wording,
   now: Translation,
   wording: Wording,
   count: PluralCount?,
 ) -> Bool {
-  is_carried(origin, renaming.renamed_copy(origin, was, wording), now, wording, count)
+  is_carried(renaming.renamed_copy(was, earlier, wording), earlier, now, wording, count)
 }
 
 // A message whose plural has changed, come or gone gets its own old translation.
 pub spec fn carries_changed_plurals(before: Entries, after: Entries, count: PluralCount?) -> Bool {
   every key, now in after {
     if before.get(key) is some(was) and was.message.plural != now.message.plural {
-      is_carried(key, was, now.translation, wording_of(key, now), count)
+      is_carried(
+        was.translation,
+        wording_of(key, was),
+        now.translation,
+        wording_of(key, now),
+        count,
+      )
     }
   }
 }
@@ -230,7 +224,8 @@ pub spec fn starts_from(
       and other_flags(now.flags).size == 0
       and not now.needs_review
       and now.made_for is none
-    some(origin) => before.get(origin) is some(was) and is_copied(origin, was, now, wording, count)
+    some(origin) => before.get(origin) is some(was)
+      and is_copied(was.translation, wording_of(origin, was), now, wording, count)
   }
 }
 
@@ -246,7 +241,13 @@ pub spec fn invents_nothing(
       or starts_from(before, none, now.translation, wording_of(key, now), count)
       or any origin, was in before {
         is_predecessor(before, messages, origin)
-          and is_copied(origin, was, now.translation, wording_of(key, now), count)
+          and is_copied(
+            was.translation,
+            wording_of(origin, was),
+            now.translation,
+            wording_of(key, now),
+            count,
+          )
       }
   }
 }
@@ -279,14 +280,14 @@ pub spec fn is_up_to_date(entries: Entries, messages: Messages) -> Bool {
 // Every plural entry in use has the header's number of forms, if it gives one. It may only have
 // more if the last has text, and then it's marked for review.
 pub spec fn fits_header(entries: Entries, count: PluralCount?) -> Bool {
-  every _, entry in entries {
-    entry.is_retired or fits(entry.translation, entry.message.plural, count)
+  every key, entry in entries {
+    entry.is_retired or fits(entry.translation, wording_of(key, entry), count)
   }
 }
 
-pub spec fn fits(translation: Translation, plural: Text?, count: PluralCount?) -> Bool {
+pub spec fn fits(translation: Translation, wording: Wording, count: PluralCount?) -> Bool {
   forms = translation.forms
-  if plural is not none and count is some(wanted) {
+  if wording.plural is not none and count is some(wanted) {
     forms.size == wanted
       or (forms.size > wanted and forms[forms.size - 1] != "" and translation.needs_review)
   }

@@ -33,12 +33,12 @@ spec fn text_or_nothing(text: Text?) -> [u8] {
   if text is some(found) { found.bytes } else { [] }
 }
 
-spec fn wording_text(key: MessageKey, plural: Text?) -> [u8] {
-  text_or_nothing(key.context) + key.id.bytes + text_or_nothing(plural)
+spec fn wording_text(wording: Wording) -> [u8] {
+  text_or_nothing(wording.key.context) + wording.key.id.bytes + text_or_nothing(wording.plural)
 }
 
 spec fn entry_text(key: MessageKey, entry: Entry) -> [u8] {
-  wording_text(key, entry.message.plural) + joined(entry.translation.forms)
+  wording_text(rules.wording_of(key, entry)) + joined(entry.translation.forms)
 }
 
 // The entry's context, id, plural and forms are the block's strings, byte for byte and in order.
