@@ -38,10 +38,10 @@ pub fn merge(before: Entries, messages: Messages, plural_count: PluralCount?) ->
   // Together these say that a second merge changes nothing.
   claim rules.is_up_to_date(result, messages)
   claim rules.fits_header(result, plural_count)
-  claim rules.guards_forms(result)
+  claim rules.all_flagged_and_marked(result)
   claim if rules.is_up_to_date(before, messages)
       and rules.fits_header(before, plural_count)
-      and rules.guards_forms(before) {
+      and rules.all_flagged_and_marked(before) {
     result == before
   }
 
@@ -118,7 +118,7 @@ spec fn is_merged(
     and not now.is_retired
     and is_fair_translation(before, rules.wording_of(key, now), now.translation, count)
     and rules.fits(now.translation, rules.wording_of(key, now), count)
-    and rules.is_guarded(rules.wording_of(key, now), now.translation)
+    and rules.is_flagged_and_marked(rules.wording_of(key, now), now.translation)
 }
 
 spec fn is_fair_translation(
@@ -160,7 +160,7 @@ fn translation_for(
   }
 
   claim rules.fits(result, wording, plural_count)
-  claim rules.is_guarded(wording, result)
+  claim rules.is_flagged_and_marked(wording, result)
 
   form_count = if wording.plural is none { 1 } else { plural_count else assumed_plural_count }
   key = origin else return guard_forms(wording, Translation { forms: List.filled(form_count, "") })
@@ -218,7 +218,7 @@ fn fit_and_guard(
 ) -> Translation {
   claim rules.is_only_checked(translation, result, wording, plural_count)
   claim rules.fits(result, wording, plural_count)
-  claim rules.is_guarded(wording, result)
+  claim rules.is_flagged_and_marked(wording, result)
   claim if rules.is_blank(translation) { rules.is_blank(result) }
 
   if wording.plural is not none and plural_count is some(count) {
@@ -263,9 +263,9 @@ fn guard_forms(wording: Wording, take translation: Translation) -> Translation {
   }
 
   claim rules.other_flags(result.flags) == rules.other_flags(was.flags)
-  claim rules.are_flags_updated(wording, was.flags, result.flags)
-  claim if rules.has_right_flags(wording, was.flags) { result.flags == was.flags }
-  claim rules.is_guarded(wording, result)
+  claim rules.flags_suit_same_wording(wording, was.flags, result.flags)
+  claim if rules.flags_need_no_change(wording, was.flags) { result.flags == was.flags }
+  claim rules.is_flagged_and_marked(wording, result)
 
   translation.flags = style_flags.updated(wording, translation.flags)
   if translation.is_partial() or faults.has_faulty_form(wording, translation) {

@@ -22,7 +22,7 @@ pub fn prune(entries: Entries) -> Entries {
   carried = carried_forms(entries)
   var kept = copy entries
   kept.retain((key, entry) => not is_redundant(key, entry, carried))
-  proof rules.same_are_redundant(entries, kept)
+  proof rules.same_are_fully_replaced(entries, kept)
   kept
 }
 

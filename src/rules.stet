@@ -54,7 +54,7 @@ pub spec fn loses_nothing(before: Entries, after: Entries, prunes: Bool) -> Bool
     is_untouched(was.translation)
       or (after.get(key) is some(now)
         and keeps_work(was.translation, now.translation, wording_of(key, now)))
-      or (prunes and not after.has(key) and is_redundant(key, was, after))
+      or (prunes and not after.has(key) and is_fully_replaced(key, was, after))
   }
 }
 
@@ -78,7 +78,7 @@ pub spec fn has_copy(wording: Wording, form: Text, entries: Entries) -> Bool {
 }
 
 // The entry `was` has been replaced, by entries that have all of its translation.
-pub spec fn is_redundant(key: MessageKey, was: Entry, entries: Entries) -> Bool {
+pub spec fn is_fully_replaced(key: MessageKey, was: Entry, entries: Entries) -> Bool {
   opaque
   is_replaced(wording_of(key, was), entries) and every form: Text {
     if form != "" and has_form(was.translation, form) {
@@ -87,19 +87,19 @@ pub spec fn is_redundant(key: MessageKey, was: Entry, entries: Entries) -> Bool 
   }
 }
 
-// Only the entries in use decide what's redundant.
-pub proof fn same_are_redundant(first: Entries, second: Entries) {
+// Only the entries in use decide what's fully replaced.
+pub proof fn same_are_fully_replaced(first: Entries, second: Entries) {
   require every key, entry in first { entry.is_retired or second.get(key) == entry }
   require every key, entry in second { entry.is_retired or first.get(key) == entry }
   claim every key: MessageKey, was: Entry {
-    is_redundant(key, was, first) == is_redundant(key, was, second)
+    is_fully_replaced(key, was, first) == is_fully_replaced(key, was, second)
   }
 }
 
-// Just the retired entries that are redundant have gone, and nothing else has changed.
+// Just the retired entries that are fully replaced have gone, and nothing else has changed.
 pub spec fn is_pruned_from(merged: Entries, kept: Entries) -> Bool {
   every key: MessageKey {
-    if merged.get(key) is some(was) and was.is_retired and is_redundant(key, was, merged) {
+    if merged.get(key) is some(was) and was.is_retired and is_fully_replaced(key, was, merged) {
       not kept.has(key)
     } else {
       kept.get(key) == merged.get(key)
@@ -108,7 +108,9 @@ pub spec fn is_pruned_from(merged: Entries, kept: Entries) -> Bool {
 }
 
 pub spec fn has_nothing_to_prune(entries: Entries) -> Bool {
-  every key, entry in entries { not (entry.is_retired and is_redundant(key, entry, entries)) }
+  every key, entry in entries {
+    not (entry.is_retired and is_fully_replaced(key, entry, entries))
+  }
 }
 
 // A translation that isn't marked for review was already there, unmarked, for the very same
@@ -125,7 +127,7 @@ pub spec fn marks_all_doubts(before: Entries, after: Entries) -> Bool {
 }
 
 // A message whose wording is the same keeps its translation, apart from fitting it to the header
-// and guarding its forms.
+// and updating its flags and its mark.
 pub spec fn leaves_the_rest(
   before: Entries,
   messages: Messages,
@@ -154,8 +156,8 @@ pub spec fn is_only_checked(
     not was.needs_review and not is_blank(was) and (is_misfit or could_crash(wording, was))
   keeps_work(was, now, wording)
     and (is_misfit or (now.forms == was.forms and now.unused_forms == was.unused_forms))
-    and are_flags_updated(wording, was.flags, now.flags)
-    and (if has_right_flags(wording, was.flags) { now.flags == was.flags })
+    and flags_suit_same_wording(wording, was.flags, now.flags)
+    and (if flags_need_no_change(wording, was.flags) { now.flags == was.flags })
     and now.needs_review == (was.needs_review or is_newly_marked)
     and if is_newly_marked { now.made_for is none } else { now.made_for == was.made_for }
 }
@@ -177,7 +179,7 @@ pub spec fn is_carried(
 ) -> Bool {
   is_still_doubtful = was.needs_review and was.made_for is not none
   keeps_work(was, now, wording)
-    and has_only_own_flags(wording, now.flags)
+    and flags_suit_new_wording(wording, now.flags)
     and (if wording.plural is not none and count is none { now.forms.size >= was.forms.size })
     and (is_blank(was)
       or (now.needs_review
@@ -220,7 +222,7 @@ pub spec fn starts_from(
 ) -> Bool {
   match predecessor {
     none => is_untouched(now)
-      and has_only_own_flags(wording, now.flags)
+      and flags_suit_new_wording(wording, now.flags)
       and other_flags(now.flags).size == 0
       and not now.needs_review
       and now.made_for is none
@@ -316,7 +318,7 @@ pub spec fn other_flags(flags: [Text]) -> [[u8]] {
   flag_words(flags).filter(word => not is_style_flag(word))
 }
 
-pub spec fn has_flag(flags: [Text], style: Style) -> Bool {
+pub spec fn has_style_flag(flags: [Text], style: Style) -> Bool {
   flag_words(flags).has(if style is :percent { "python-format" } else { "python-brace-format" })
 }
 
@@ -332,24 +334,27 @@ pub spec fn has_style(wording: Wording, flags: [Text], style: Style) -> Bool {
 // An entry needs the flags of its styles, and any that it has for a style that it's invalid in.
 pub spec fn needs_flag(wording: Wording, flags: [Text], style: Style) -> Bool {
   has_style(wording, flags, style)
-    or (style.read_both(wording) is none and has_flag(flags, style) and not opts_out(flags, style))
+    or (style.read_both(wording) is none
+      and has_style_flag(flags, style)
+      and not opts_out(flags, style))
 }
 
-pub spec fn are_flags_updated(wording: Wording, was: [Text], now: [Text]) -> Bool {
+// While its wording stays, an entry whose flags were `was` gets just those that it needs.
+pub spec fn flags_suit_same_wording(wording: Wording, was: [Text], now: [Text]) -> Bool {
   opaque
-  has_flag(now, :percent) == needs_flag(wording, was, :percent)
-    and has_flag(now, :brace) == needs_flag(wording, was, :brace)
+  has_style_flag(now, :percent) == needs_flag(wording, was, :percent)
+    and has_style_flag(now, :brace) == needs_flag(wording, was, :brace)
 }
 
-pub spec fn has_right_flags(wording: Wording, flags: [Text]) -> Bool {
-  are_flags_updated(wording, flags, flags)
+pub spec fn flags_need_no_change(wording: Wording, flags: [Text]) -> Bool {
+  flags_suit_same_wording(wording, flags, flags)
 }
 
 // A new or reworded entry has the flags of just its styles.
-pub spec fn has_only_own_flags(wording: Wording, flags: [Text]) -> Bool {
+pub spec fn flags_suit_new_wording(wording: Wording, flags: [Text]) -> Bool {
   opaque
-  has_flag(flags, :percent) == has_style(wording, flags, :percent)
-    and has_flag(flags, :brace) == has_style(wording, flags, :brace)
+  has_style_flag(flags, :percent) == has_style(wording, flags, :percent)
+    and has_style_flag(flags, :brace) == has_style(wording, flags, :brace)
 }
 
 pub spec fn has_faulty_form(wording: Wording, translation: Translation) -> Bool {
@@ -367,16 +372,16 @@ pub spec fn could_crash(wording: Wording, translation: Translation) -> Bool {
   has_faulty_form(wording, translation) or (translation.forms.has("") and not is_blank(translation))
 }
 
-pub spec fn is_guarded(wording: Wording, translation: Translation) -> Bool {
-  has_right_flags(wording, translation.flags)
+pub spec fn is_flagged_and_marked(wording: Wording, translation: Translation) -> Bool {
+  flags_need_no_change(wording, translation.flags)
     and (translation.needs_review or not could_crash(wording, translation))
 }
 
 // Every entry in use has just the flags that it needs, and is marked for review if it could
 // crash the application.
-pub spec fn guards_forms(entries: Entries) -> Bool {
+pub spec fn all_flagged_and_marked(entries: Entries) -> Bool {
   every key, entry in entries {
-    entry.is_retired or is_guarded(wording_of(key, entry), entry.translation)
+    entry.is_retired or is_flagged_and_marked(wording_of(key, entry), entry.translation)
   }
 }
 
@@ -387,8 +392,8 @@ pub spec fn keeps_checks(before: Entries, after: Entries) -> Bool {
   every key, now in after {
     if before.get(key) is some(was) and was.message.plural == now.message.plural {
       every style: Style {
-        has_flag(now.translation.flags, style)
-          or not has_flag(was.translation.flags, style)
+        has_style_flag(now.translation.flags, style)
+          or not has_style_flag(was.translation.flags, style)
           or opts_out(was.translation.flags, style)
           or (style.read_both(wording_of(key, now)) is some(pieces)
             and every piece in pieces { piece is :plain(_) })

@@ -11,17 +11,17 @@ pub fn has_style(wording: Wording, flags: [Text], style: Style) -> Bool {
 
 // Returns an entry's flags without the stale ones, and with the missing ones added last.
 pub fn updated(wording: Wording, flags: [Text]) -> List<Text> {
-  claim rules.are_flags_updated(wording, flags, result)
-  claim rules.has_right_flags(wording, result)
+  claim rules.flags_suit_same_wording(wording, flags, result)
+  claim rules.flags_need_no_change(wording, result)
   claim rules.other_flags(result) == rules.other_flags(flags)
-  claim if rules.has_right_flags(wording, flags) { result == flags }
+  claim if rules.flags_need_no_change(wording, flags) { result == flags }
 
   with_flags(flags, needs_flag(wording, flags, :percent), needs_flag(wording, flags, :brace))
 }
 
 // The same, for flags that were made for other wording, and so say nothing about this one.
 pub fn carried(wording: Wording, flags: [Text]) -> List<Text> {
-  claim rules.has_only_own_flags(wording, result)
+  claim rules.flags_suit_new_wording(wording, result)
   claim rules.other_flags(result) == rules.other_flags(flags)
 
   with_flags(flags, has_style(wording, flags, :percent), has_style(wording, flags, :brace))
@@ -46,9 +46,11 @@ fn has_flag(flags: [Text], name: Str) -> Bool {
 }
 
 fn with_flags(flags: [Text], percent: Bool, brace: Bool) -> List<Text> {
-  claim rules.has_flag(result, :percent) == percent and rules.has_flag(result, :brace) == brace
+  claim rules.has_style_flag(result, :percent) == percent
+    and rules.has_style_flag(result, :brace) == brace
   claim rules.other_flags(result) == rules.other_flags(flags)
-  claim if rules.has_flag(flags, :percent) == percent and rules.has_flag(flags, :brace) == brace {
+  claim if rules.has_style_flag(flags, :percent) == percent
+      and rules.has_style_flag(flags, :brace) == brace {
     result == flags
   }
 
@@ -58,8 +60,8 @@ fn with_flags(flags: [Text], percent: Bool, brace: Bool) -> List<Text> {
 fn with_flag(flags: [Text], style: Style, is_wanted: Bool) -> List<Text> {
   claim if rules.flag_words(flags).has(style.flag.bytes) == is_wanted { result == flags }
   claim every other: Style {
-    rules.has_flag(result, other)
-      == if other == style { is_wanted } else { rules.has_flag(flags, other) }
+    rules.has_style_flag(result, other)
+      == if other == style { is_wanted } else { rules.has_style_flag(flags, other) }
   }
 
   claim rules.other_flags(result) == rules.other_flags(flags)

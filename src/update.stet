@@ -42,7 +42,8 @@ pub fn plan(file: [u8], messages: Messages, prunes: Bool) -> Update {
   // flags are right, and every entry in use that could crash the application is marked for review.
   claim if succeeds {
     saved = po_reader.read(result.new_file?.bytes else file)
-    rules.fits_header(saved.entries, plural_count_of(saved)) and rules.guards_forms(saved.entries)
+    rules.fits_header(saved.entries, plural_count_of(saved))
+      and rules.all_flagged_and_marked(saved.entries)
   }
 
   claim if succeeds {
@@ -118,7 +119,7 @@ spec fn is_settled(catalog: Catalog, messages: Messages, prunes: Bool) -> Bool {
     and header.plural_count(entry) succeeds
     and rules.is_up_to_date(catalog.entries, messages)
     and rules.fits_header(catalog.entries, plural_count_of(catalog))
-    and rules.guards_forms(catalog.entries)
+    and rules.all_flagged_and_marked(catalog.entries)
     and (if prunes { rules.has_nothing_to_prune(catalog.entries) })
 }
 
@@ -160,8 +161,10 @@ proof fn rules_hold_after_pruning(
   claim is_settled(pruned, messages, prunes: true)
   claim if merged == before and is_settled(before, messages, prunes: true) { pruned == before }
 
-  rules.same_are_redundant(merged.entries, pruned.entries)
-  if merged == before { rules.same_are_redundant(merged.entries, before.entries) }
+  rules.same_are_fully_replaced(merged.entries, pruned.entries)
+  if merged == before {
+    rules.same_are_fully_replaced(merged.entries, before.entries)
+  }
 }
 
 // Equal catalogs may have their entries in different orders, which no rule depends on.
@@ -180,5 +183,5 @@ proof fn rules_hold_of_equal(
 
   prove every key: MessageKey { equal.entries.get(key) == after.entries.get(key) }
 
-  rules.same_are_redundant(after.entries, equal.entries)
+  rules.same_are_fully_replaced(after.entries, equal.entries)
 }
