@@ -1,6 +1,8 @@
 // The rules of NOTES.md, as the other modules' claims use them. They call none of the code that
 // they judge. Those about placeholders build on `read_both`, `is_used_by`, `matches` and
 // `renamed_copy`, which are checked in their own modules.
+part rules/flags, rules/header, rules/pruning
+
 import ./catalog {
   Catalog, Entries, Entry, Message, MessageKey, Messages, PluralCount, Translation, Wording,
 }
@@ -55,61 +57,6 @@ pub spec fn loses_nothing(before: Entries, after: Entries, prunes: Bool) -> Bool
       or (after.get(key) is some(now)
         and keeps_work(was.translation, now.translation, wording_of(key, now)))
       or (prunes and not after.has(key) and is_fully_replaced(key, was, after))
-  }
-}
-
-pub spec fn has_form(translation: Translation, form: Text) -> Bool {
-  translation.forms.has(form) or translation.unused_forms.has(form)
-}
-
-// `entry` is in use, and names this wording after `#|`.
-pub spec fn replaces(entry: Entry, wording: Wording) -> Bool {
-  not entry.is_retired and entry.translation.made_for == wording
-}
-
-pub spec fn is_replaced(wording: Wording, entries: Entries) -> Bool {
-  any _, entry in entries { replaces(entry, wording) }
-}
-
-pub spec fn has_copy(wording: Wording, form: Text, entries: Entries) -> Bool {
-  any _, entry in entries {
-    replaces(entry, wording) and has_form(entry.translation, form)
-  }
-}
-
-// The entry `was` has been replaced, by entries that have all of its translation.
-pub spec fn is_fully_replaced(key: MessageKey, was: Entry, entries: Entries) -> Bool {
-  opaque
-  is_replaced(wording_of(key, was), entries) and every form: Text {
-    if form != "" and has_form(was.translation, form) {
-      has_copy(wording_of(key, was), form, entries)
-    }
-  }
-}
-
-// Only the entries in use decide what's fully replaced.
-pub proof fn same_are_fully_replaced(first: Entries, second: Entries) {
-  require every key, entry in first { entry.is_retired or second.get(key) == entry }
-  require every key, entry in second { entry.is_retired or first.get(key) == entry }
-  claim every key: MessageKey, was: Entry {
-    is_fully_replaced(key, was, first) == is_fully_replaced(key, was, second)
-  }
-}
-
-// Just the retired entries that are fully replaced have gone, and nothing else has changed.
-pub spec fn is_pruned_from(merged: Entries, kept: Entries) -> Bool {
-  every key: MessageKey {
-    if merged.get(key) is some(was) and was.is_retired and is_fully_replaced(key, was, merged) {
-      not kept.has(key)
-    } else {
-      kept.get(key) == merged.get(key)
-    }
-  }
-}
-
-pub spec fn has_nothing_to_prune(entries: Entries) -> Bool {
-  every key, entry in entries {
-    not (entry.is_retired and is_fully_replaced(key, entry, entries))
   }
 }
 
@@ -306,57 +253,6 @@ pub spec fn shows_no_blank_form(entries: Entries) -> Bool {
   }
 }
 
-// The flags as gettext reads them, for which a space ends one too.
-pub spec fn flag_words(flags: [Text]) -> [[u8]] { flags.flat_map(flag => flag.bytes.parts(' ')) }
-
-pub spec fn is_style_flag(word: [u8]) -> Bool {
-  word == "python-format" or word == "python-brace-format"
-}
-
-pub spec fn other_flags(flags: [Text]) -> [[u8]] {
-  opaque
-  flag_words(flags).filter(word => not is_style_flag(word))
-}
-
-pub spec fn has_style_flag(flags: [Text], style: Style) -> Bool {
-  flag_words(flags).has(if style is :percent { "python-format" } else { "python-brace-format" })
-}
-
-pub spec fn opts_out(flags: [Text], style: Style) -> Bool {
-  opt_out = if style is :percent { "no-python-format" } else { "no-python-brace-format" }
-  other_flags(flags).has(opt_out.bytes)
-}
-
-pub spec fn has_style(wording: Wording, flags: [Text], style: Style) -> Bool {
-  style.is_used_by(wording) and not opts_out(flags, style)
-}
-
-// An entry needs the flags of its styles, and any that it has for a style that it's invalid in.
-pub spec fn needs_flag(wording: Wording, flags: [Text], style: Style) -> Bool {
-  has_style(wording, flags, style)
-    or (style.read_both(wording) is none
-      and has_style_flag(flags, style)
-      and not opts_out(flags, style))
-}
-
-// While its wording stays, an entry whose flags were `was` gets just those that it needs.
-pub spec fn flags_suit_same_wording(wording: Wording, was: [Text], now: [Text]) -> Bool {
-  opaque
-  has_style_flag(now, :percent) == needs_flag(wording, was, :percent)
-    and has_style_flag(now, :brace) == needs_flag(wording, was, :brace)
-}
-
-pub spec fn flags_need_no_change(wording: Wording, flags: [Text]) -> Bool {
-  flags_suit_same_wording(wording, flags, flags)
-}
-
-// A new or reworded entry has the flags of just its styles.
-pub spec fn flags_suit_new_wording(wording: Wording, flags: [Text]) -> Bool {
-  opaque
-  has_style_flag(flags, :percent) == has_style(wording, flags, :percent)
-    and has_style_flag(flags, :brace) == has_style(wording, flags, :brace)
-}
-
 pub spec fn has_faulty_form(wording: Wording, translation: Translation) -> Bool {
   opaque
   has_fault_in(wording, translation, :percent) or has_fault_in(wording, translation, :brace)
@@ -383,54 +279,6 @@ pub spec fn all_flagged_and_marked(entries: Entries) -> Bool {
   every key, entry in entries {
     entry.is_retired or is_flagged_and_marked(wording_of(key, entry), entry.translation)
   }
-}
-
-// A flag has gettext check an entry. While its wording stays, it's only taken away if the entry
-// opts out, or its message is known to have no placeholder in that style.
-pub spec fn keeps_checks(before: Entries, after: Entries) -> Bool {
-  opaque
-  every key, now in after {
-    if before.get(key) is some(was) and was.message.plural == now.message.plural {
-      every style: Style {
-        has_style_flag(now.translation.flags, style)
-          or not has_style_flag(was.translation.flags, style)
-          or opts_out(was.translation.flags, style)
-          or (style.read_both(wording_of(key, now)) is some(pieces)
-            and every piece in pieces { piece is :plain(_) })
-      }
-    }
-  }
-}
-
-pub proof fn checks_stay(before: Entries, messages: Messages, after: Entries, count: PluralCount?) {
-  require leaves_the_rest(before, messages, after, count)
-  require retires_intact(before, after), is_up_to_date(after, messages)
-  claim keeps_checks(before, after)
-}
-
-pub spec fn is_content_type(line: [u8]) -> Bool {
-  line.trim().lower_ascii().starts_with("content-type:")
-}
-
-// Every field has a colon after its name, and needn't begin a line for gettext to find it.
-pub spec fn has_other_field(line: [u8]) -> Bool {
-  not is_content_type(line) or line.count(byte => byte == ':') > 1
-}
-
-pub spec fn other_fields(header: [u8]) -> [[u8]] {
-  header.parts('\n').filter(line => has_other_field(line))
-}
-
-// A header keeps its comments and flags, and every line that may hold more than the Content-Type.
-pub spec fn keeps_header(was: Entry, now: Entry) -> Bool {
-  forms = was.translation.forms
-  now == (Entry {
-    ..was,
-    translation: Translation { ..was.translation, forms: now.translation.forms },
-  })
-    and now.translation.forms.size == forms.size > 0
-    and other_fields(now.translation.forms[0]) == other_fields(forms[0])
-    and now.translation.forms[1..] == forms[1..]
 }
 
 // All that an update owes the translators of a catalog. `count` is the number of plural forms that
