@@ -4,49 +4,92 @@ import ./faults
 import ./rules
 import ./style_flags
 
-pub fn fit_and_guard(
+// Gettext assumes English's two forms if the header doesn't say.
+const assumed_plural_count = 2
+
+// Returns the translation for an entry in use. `is_new_wording` says that it comes from other
+// wording, or from nowhere, and `plural_count` is the header's, if it gives one.
+pub fn fit(
+  take translation: Translation,
   wording: Wording,
-  translation: Translation,
   plural_count: PluralCount?,
+  is_new_wording: Bool,
 ) -> Translation {
-  claim rules.is_only_checked(translation, result, wording, plural_count)
+  spec was = old translation
   claim rules.fits(result, wording, plural_count)
   claim rules.is_flagged_and_marked(wording, result)
-  claim if rules.is_blank(translation) { rules.is_blank(result) }
-
-  if wording.plural is not none and plural_count is some(count) {
-    return guard_forms(wording, fit(translation, wording, count))
+  claim rules.keeps_work(was, result, wording)
+  claim if rules.is_blank(was) { rules.is_blank(result) }
+  claim if was.needs_review or rules.is_blank(was) {
+    result.needs_review == was.needs_review and result.made_for == was.made_for
   }
 
-  guard_forms(wording, translation)
+  claim if is_new_wording {
+    rules.flags_suit_new_wording(wording, result.flags)
+      and if wording.plural is not none and plural_count is none {
+        result.forms.size >= was.forms.size
+      }
+  } else {
+    rules.is_only_checked(was, result, wording, plural_count)
+  }
+
+  count = form_count(translation, wording, plural_count, is_new_wording)
+  with_flags_and_mark(with_form_count(translation, wording, count), wording, is_new_wording)
 }
 
-// Returns a plural translation with the header's number of forms, or as near as its text allows.
-fn fit(translation: Translation, wording: Wording, count: PluralCount) -> Translation {
-  proved require wording.plural is not none
-  claim rules.keeps_work(translation, result, wording)
-  claim rules.fits(result, wording, count)
-  claim if translation.forms.size == count {
-    result == translation
-  } else if translation.needs_review or rules.is_blank(translation) {
-    result == Translation { ..translation, forms: result.forms }
+// How many forms a translation should have.
+fn form_count(
+  translation: Translation,
+  wording: Wording,
+  plural_count: PluralCount?,
+  is_new_wording: Bool,
+) -> Size {
+  if wording.plural is not none and plural_count is some(count) { return count }
+  if not is_new_wording { return translation.forms.size }
+  if wording.plural is none { 1 } else { max(translation.forms.size, assumed_plural_count) }
+}
+
+// No text is lost. A plural keeps any forms that have it, even if that's too many, and a message
+// with no plural keeps them as unused ones.
+fn with_form_count(take translation: Translation, wording: Wording, count: Size) -> Translation {
+  spec was = old translation
+  proved require count == was.forms.size or count == 1 or (count > 1 and wording.plural is not none)
+  claim rules.keeps_work(was, result, wording)
+  claim result.flags == was.flags
+  claim result.forms.size == count
+    or (wording.plural is not none
+      and result.forms.size > count
+      and result.forms[result.forms.size - 1] != ""
+      and result.needs_review)
+  claim if was.forms.size == count {
+    result == was
+  } else if was.needs_review or rules.is_blank(was) {
+    result.needs_review == was.needs_review and result.made_for == was.made_for
   } else {
-    result == Translation { ..translation, forms: result.forms, needs_review: true, made_for: none }
+    result.needs_review and result.made_for is none
   }
 
   if translation.forms.size == count { return translation }
+  if translation.has_text() { mark_for_review(edit translation) }
 
-  var fitted = copy translation
-  fitted.forms.grow_to(count, "")
-  while fitted.forms.size > count and fitted.forms.last() == "" { _ = fitted.forms.pop() }
+  edit forms = translation.forms
+  forms.grow_to(count, "")
+  if wording.plural is none {
+    extra_forms = forms.split_off(count)
+    translation.unused_forms.append(extra_forms.filter(form => not form.is_empty()))
+  } else {
+    while forms.size > count and forms.last() == "" { _ = forms.pop() }
+  }
 
-  if translation.has_text() { mark_for_review(edit fitted) }
-  fitted
+  translation
 }
 
-// Returns the translation of an entry in use, with the flags that it needs and a mark for any
-// faulty form, or for a blank one beside text.
-pub fn guard_forms(wording: Wording, take translation: Translation) -> Translation {
+// Sets the flags of the message's styles, and marks a faulty form, or a blank one beside text.
+fn with_flags_and_mark(
+  take translation: Translation,
+  wording: Wording,
+  is_new_wording: Bool,
+) -> Translation {
   spec was = old translation
   claim if rules.could_crash(wording, was) and not was.needs_review {
     not rules.is_blank(was)
@@ -56,11 +99,21 @@ pub fn guard_forms(wording: Wording, take translation: Translation) -> Translati
   }
 
   claim rules.other_flags(result.flags) == rules.other_flags(was.flags)
-  claim rules.flags_suit_same_wording(wording, was.flags, result.flags)
-  claim if rules.flags_need_no_change(wording, was.flags) { result.flags == was.flags }
+  claim if is_new_wording {
+    rules.flags_suit_new_wording(wording, result.flags)
+  } else {
+    rules.flags_suit_same_wording(wording, was.flags, result.flags)
+      and if rules.flags_need_no_change(wording, was.flags) { result.flags == was.flags }
+  }
+
   claim rules.is_flagged_and_marked(wording, result)
 
-  translation.flags = style_flags.updated(wording, translation.flags)
+  translation.flags = if is_new_wording {
+    style_flags.for_new_wording(wording, translation.flags)
+  } else {
+    style_flags.for_same_wording(wording, translation.flags)
+  }
+
   if translation.is_partial() or faults.has_faulty_form(wording, translation) {
     mark_for_review(edit translation)
   }

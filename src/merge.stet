@@ -15,18 +15,7 @@ pub fn merge(before: Entries, messages: Messages, plural_count: PluralCount?) ->
   // A carried translation is its predecessor's, and `#|` names the wording that it was made for.
   claim rules.carries_changed_plurals(before, result, plural_count)
   claim rules.invents_nothing(before, messages, result, plural_count)
-  claim every key, now in result {
-    if not before.has(key) {
-      predecessor = Predecessors(before, messages).find(key)
-      rules.starts_from(
-        before,
-        predecessor,
-        now.translation,
-        rules.wording_of(key, now),
-        plural_count,
-      ) and (if predecessor is some(origin) { rules.is_predecessor(before, messages, origin) })
-    }
-  }
+  claim follows_pairing(before, messages, result, plural_count)
 
   // Together these say that a second merge changes nothing.
   claim rules.is_up_to_date(result, messages)
@@ -47,25 +36,15 @@ pub fn merge(before: Entries, messages: Messages, plural_count: PluralCount?) ->
           and is_merged(done, before.get(done), wanted, now, plural_count))
     }
 
-    // Each new entry so far comes from its own predecessor.
-    invariant every done, now in merged {
-      if not before.has(done) {
-        rules.starts_from(
-          before,
-          predecessors.find(done),
-          now.translation,
-          rules.wording_of(done, now),
-          plural_count,
-        )
-      }
+    invariant follows_pairing(before, messages, merged, plural_count)
+
+    wording = message.wording(key)
+    translation = match before.get(key) {
+      some(entry) => carrying.from_own_entry(entry, wording, plural_count)
+      none => carrying.from_predecessor(before, predecessors.find(key), wording, plural_count)
     }
 
-    origin = if before.has(key) { some(key) } else { predecessors.find(key) }
-    wording = message.wording(key)
-    merged[key] = Entry {
-      message,
-      translation: carrying.translation_for(wording, before, origin, plural_count),
-    }
+    merged[key] = Entry { message, translation }
   }
 
   for key, entry in before {
@@ -81,22 +60,28 @@ pub fn merge(before: Entries, messages: Messages, plural_count: PluralCount?) ->
       _rest.has(done) or merged.has(done) or rules.is_untouched(was.translation)
     }
 
-    invariant every done, now in merged {
-      if not before.has(done) {
-        rules.starts_from(
-          before,
-          predecessors.find(done),
-          now.translation,
-          rules.wording_of(done, now),
-          plural_count,
-        )
-      }
-    }
+    invariant follows_pairing(before, messages, merged, plural_count)
 
     if not messages.has(key) and entry.translation.has_work() { merged[key] = retire(entry) }
   }
 
   merged
+}
+
+// Each new entry starts from the predecessor that was found for it.
+spec fn follows_pairing(
+  before: Entries,
+  messages: Messages,
+  merged: Entries,
+  count: PluralCount?,
+) -> Bool {
+  every key, now in merged {
+    if not before.has(key) {
+      predecessor = Predecessors(before, messages).find(key)
+      rules.starts_from(before, predecessor, now.translation, rules.wording_of(key, now), count)
+        and (if predecessor is some(origin) { rules.is_predecessor(before, messages, origin) })
+    }
+  }
 }
 
 // What the rules ask of the entry for one of the source's messages.
@@ -107,11 +92,15 @@ spec fn is_merged(
   now: Entry,
   count: PluralCount?,
 ) -> Bool {
+  wording = rules.wording_of(key, now)
   now.message == message
     and not now.is_retired
-    and carrying.is_fair_translation(before, rules.wording_of(key, now), now.translation, count)
-    and rules.fits(now.translation, rules.wording_of(key, now), count)
-    and rules.is_flagged_and_marked(rules.wording_of(key, now), now.translation)
+    and rules.fits(now.translation, wording, count)
+    and rules.is_flagged_and_marked(wording, now.translation)
+    and match before {
+      some(was) => carrying.is_fair_translation(was, wording, now.translation, count)
+      none => now.translation.needs_review or rules.is_blank(now.translation)
+    }
 }
 
 spec fn is_retired_from(was: Entry, now: Entry) -> Bool {

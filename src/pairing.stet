@@ -1,5 +1,5 @@
 // Finds the entry that a reworded message used to have. This only proposes: whatever it picks,
-// merge.stet marks the translation for review and keeps the old entry.
+// the merge marks the translation for review and keeps the old entry.
 import unicode
 import ./catalog { Entries, MessageKey, Messages }
 import ./placeholders

@@ -10,7 +10,7 @@ pub fn has_style(wording: Wording, flags: [Text], style: Style) -> Bool {
 }
 
 // Returns an entry's flags without the stale ones, and with the missing ones added last.
-pub fn updated(wording: Wording, flags: [Text]) -> List<Text> {
+pub fn for_same_wording(wording: Wording, flags: [Text]) -> List<Text> {
   claim rules.flags_suit_same_wording(wording, flags, result)
   claim rules.flags_need_no_change(wording, result)
   claim rules.other_flags(result) == rules.other_flags(flags)
@@ -20,8 +20,9 @@ pub fn updated(wording: Wording, flags: [Text]) -> List<Text> {
 }
 
 // The same, for flags that were made for other wording, and so say nothing about this one.
-pub fn carried(wording: Wording, flags: [Text]) -> List<Text> {
+pub fn for_new_wording(wording: Wording, flags: [Text]) -> List<Text> {
   claim rules.flags_suit_new_wording(wording, result)
+  claim rules.flags_need_no_change(wording, result)
   claim rules.other_flags(result) == rules.other_flags(flags)
 
   with_flags(flags, has_style(wording, flags, :percent), has_style(wording, flags, :brace))

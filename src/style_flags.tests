@@ -6,7 +6,7 @@ fn flags_after(message: Str, before: Str) -> Text {
     for flag in before.split(',') { flags.push(flag) }
   }
 
-  updated(shorthand.wording(message), flags).join(",")
+  for_same_wording(shorthand.wording(message), flags).join(",")
 }
 
 test "a message has a style if both its texts are valid, and either has a placeholder" {
