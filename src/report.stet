@@ -8,11 +8,11 @@ type Status = new | doubtful | retired | restored | pruned
 
 data Item { status: Status, description: Text }
 
-// Returns a line of totals, and then a line for each message. `after` is what the merge gave, and
-// `kept` is what pruning left of that, if the run prunes.
-pub fn describe(before: Entries, after: Entries, kept: Entries? = none) -> Text {
-  var items = items_of(before, after)
-  if kept is some(entries) { items.append(pruned_items(after, entries)) }
+// Returns a line of totals, and then a line for each message. `kept` is what pruning left of the
+// merged entries, if the run prunes.
+pub fn describe(before: Entries, merged: Entries, kept: Entries? = none) -> Text {
+  var items = items_of(before, merged)
+  if kept is some(entries) { items.append(pruned_items(merged, entries)) }
 
   statuses = Status.all.filter(status => status is not :pruned or kept is not none)
   totals = statuses.map(status => "{items.count(item => item.status == status)} {status.name}")
@@ -26,16 +26,17 @@ pub fn describe(before: Entries, after: Entries, kept: Entries? = none) -> Text 
   report
 }
 
-fn items_of(before: Entries, after: Entries) -> List<Item> {
+fn items_of(before: Entries, merged: Entries) -> List<Item> {
   // There's an item for each translation that needs review, and for each message that has gone.
-  claim result.count(item => item.status is :doubtful) == after.entry_list()
+  claim result.count(item => item.status is :doubtful) == merged.entry_list()
     .count(now => now.value.translation.needs_review and not now.value.is_retired)
   claim result.count(item => item.status is :retired) == before.entry_list().count(
-    was => not was.value.is_retired and not (after.get(was.key) is some(now) and not now.is_retired)
+    was => not was.value.is_retired
+      and not (merged.get(was.key) is some(now) and not now.is_retired)
   )
 
   var items = List<Item>()
-  for key, entry in after {
+  for key, entry in merged {
     status = status_in_use(before.get(key), entry) else continue
     wording = entry.message.wording(key)
     var description = describe_wording(wording)
@@ -52,7 +53,7 @@ fn items_of(before: Entries, after: Entries) -> List<Item> {
 
   // An entry that nobody worked on is dropped, so it's only in `before`.
   for key, entry in before {
-    if entry.is_retired or after.get(key)?.is_retired == false { continue }
+    if entry.is_retired or merged.get(key)?.is_retired == false { continue }
     description = describe_wording(entry.message.wording(key))
     items.push(Item { status: :retired, description })
   }

@@ -15,65 +15,49 @@ pub data Update {
 }
 
 pub fn plan(file: [u8], messages: Messages, prunes: Bool) -> Update {
-  claim if succeeds and result.new_file is some(text) {
-    rules.is_faithful(
-      po_reader.read(file),
-      messages,
-      po_reader.read(text),
-      plural_count_of(po_reader.read(text)),
-      prunes,
-    ) and rules.is_up_to_date(po_reader.read(text).entries, messages)
+  // What the file holds after the run, whether or not there's anything to write.
+  spec saved = po_reader.read(result.new_file?.bytes else file)
+  claim if succeeds {
+    rules.is_faithful(po_reader.read(file), messages, saved, plural_count_of(saved), prunes)
   }
 
-  claim if succeeds and result.new_file is none {
-    rules.is_up_to_date(po_reader.read(file).entries, messages)
+  claim if succeeds { rules.shows_no_blank_form(saved.entries) }
+  claim if succeeds {
+    rules.keeps_checks(po_reader.read(file).entries, saved.entries)
   }
 
   claim if succeeds and result.new_file is some(text) { may_replace(file, text, prunes) }
 
   // Pruning only drops entries from what the run would have saved anyway.
   claim if succeeds {
-    usual = updated(po_reader.read(file), messages).entries
-    saved = po_reader.read(result.new_file?.bytes else file).entries
-    if prunes { rules.is_pruned_from(usual, saved) } else { saved == usual }
+    usual = merged_catalog(po_reader.read(file), messages).entries
+    if prunes { rules.is_pruned_from(usual, saved.entries) } else { saved.entries == usual }
   }
 
-  // Whether or not there's anything to write, the plural entries fit the header afterwards, the
-  // flags are right, and every entry in use that could crash the application is marked for review.
-  claim if succeeds {
-    saved = po_reader.read(result.new_file?.bytes else file)
-    rules.fits_header(saved.entries, plural_count_of(saved))
-      and rules.all_flagged_and_marked(saved.entries)
-  }
-
-  claim if succeeds {
-    rules.shows_no_blank_form(po_reader.read(result.new_file?.bytes else file).entries)
-  }
-
-  // Together these say that a second run has nothing to write.
-  claim if succeeds {
-    is_settled(po_reader.read(result.new_file?.bytes else file), messages, prunes)
-  }
-
+  // The catalog is left settled, and a settled one isn't written, so a second run changes nothing.
+  claim if succeeds { is_settled(saved, messages, prunes) }
   claim if po_reader.read(file) returns catalog and is_settled(catalog, messages, prunes) {
     succeeds and result.new_file is none
   }
 
   before = po_reader.read(file)
-  merged = updated(before, messages)
+  merged = merged_catalog(before, messages)
   kept: Entries? = if prunes { pruning.prune(merged.entries) } else { none }
+  proof if kept is some(entries) { rules_hold_after_pruning(before, messages, merged, entries) }
   changes = report.describe(before.entries, merged.entries, kept)
-  spec unpruned = merged
   after = Catalog { ..merged, entries: kept else merged.entries }
-  proof if prunes { rules_hold_after_pruning(before, messages, unpruned, after) }
   new_file: Text? = if after == before { none } else { write_checked(after) }
-  proof rules_hold_of_equal(
-    before,
-    messages,
-    after,
-    po_reader.read(new_file?.bytes else file),
-    prunes,
-  )
+  proof {
+    reread = po_reader.read(new_file?.bytes else file)
+    prove reread == after by {
+      cases new_file is none
+      if new_file is none { equal_both_ways(after, before) }
+    }
+
+    rules_hold_of_equal(before, messages, after, reread, prunes)
+    rules.checks_stay(before.entries, messages, reread.entries, plural_count_of(reread))
+  }
+
   Update { new_file, report: changes }
 }
 
@@ -92,18 +76,6 @@ pub proof fn second_run_changes_nothing(file: [u8], messages: Messages, prunes: 
   }
 }
 
-// What's saved has every format check that the catalog had a use for.
-pub proof fn no_check_is_lost(file: [u8], messages: Messages, prunes: Bool) {
-  claim if plan(file, messages, prunes) returns planned and planned.new_file is some(text) {
-    rules.keeps_checks(po_reader.read(file).entries, po_reader.read(text).entries)
-  }
-
-  if plan(file, messages, prunes) returns planned and planned.new_file is some(text) {
-    saved = po_reader.read(text)
-    rules.checks_stay(po_reader.read(file).entries, messages, saved.entries, plural_count_of(saved))
-  }
-}
-
 spec fn plural_count_of(catalog: Catalog) -> PluralCount? {
   if catalog.header is some(entry) and header.plural_count(entry) returns count {
     count
@@ -112,7 +84,8 @@ spec fn plural_count_of(catalog: Catalog) -> PluralCount? {
   }
 }
 
-// A catalog that an update accepts, and has nothing to change in.
+// A catalog that an update accepts, and has nothing to change in. It has every message, its plural
+// entries fit the header, its flags are right, and whatever could crash the application is marked.
 spec fn is_settled(catalog: Catalog, messages: Messages, prunes: Bool) -> Bool {
   catalog.header is some(entry)
     and header.says_utf8(entry)
@@ -123,7 +96,7 @@ spec fn is_settled(catalog: Catalog, messages: Messages, prunes: Bool) -> Bool {
     and (if prunes { rules.has_nothing_to_prune(catalog.entries) })
 }
 
-fn updated(before: Catalog, messages: Messages) -> Catalog {
+fn merged_catalog(before: Catalog, messages: Messages) -> Catalog {
   claim if succeeds {
     rules.is_faithful(before, messages, result, plural_count_of(result), prunes: false)
   }
@@ -137,7 +110,7 @@ fn updated(before: Catalog, messages: Messages) -> Catalog {
   Catalog { ..before, header: new_header, entries }
 }
 
-// The rules are about the merged catalog, so they only hold of a file that says just the same.
+// The rules are about the catalog, so they only hold of a file that says just the same.
 fn write_checked(catalog: Catalog) -> Text {
   claim po_reader.read(result) == catalog
 
@@ -151,17 +124,19 @@ proof fn rules_hold_after_pruning(
   before: Catalog,
   messages: Messages,
   merged: Catalog,
-  pruned: Catalog,
+  kept: Entries,
 ) {
-  require pruned.header == merged.header, pruned.closing_comments == merged.closing_comments
-  require rules.is_pruned_from(merged.entries, pruned.entries)
+  spec pruned = Catalog { ..merged, entries: kept }
+
+  require rules.is_pruned_from(merged.entries, kept)
   require rules.is_faithful(before, messages, merged, plural_count_of(merged), prunes: false),
     is_settled(merged, messages, prunes: false)
+
   claim rules.is_faithful(before, messages, pruned, plural_count_of(pruned), prunes: true)
   claim is_settled(pruned, messages, prunes: true)
   claim if merged == before and is_settled(before, messages, prunes: true) { pruned == before }
 
-  rules.same_are_fully_replaced(merged.entries, pruned.entries)
+  rules.same_are_fully_replaced(merged.entries, kept)
   if merged == before {
     rules.same_are_fully_replaced(merged.entries, before.entries)
   }
@@ -180,8 +155,17 @@ proof fn rules_hold_of_equal(
     is_settled(after, messages, prunes)
   claim rules.is_faithful(before, messages, equal, plural_count_of(equal), prunes)
     and is_settled(equal, messages, prunes)
+  claim every merged: Entries {
+    if rules.is_pruned_from(merged, after.entries) { rules.is_pruned_from(merged, equal.entries) }
+  }
 
   prove every key: MessageKey { equal.entries.get(key) == after.entries.get(key) }
 
   rules.same_are_fully_replaced(after.entries, equal.entries)
+}
+
+// For catalogs, which hold Maps, the prover is slow to see this in the midst of a larger proof.
+proof fn equal_both_ways(first: Catalog, second: Catalog) {
+  require first == second
+  claim second == first
 }
