@@ -50,7 +50,6 @@ pub fn plan(file: [u8], messages: Messages, prunes: Bool) -> Update {
   proof {
     reread = po_reader.read(new_file?.bytes else file)
     prove reread == after by {
-      cases new_file is none
       if new_file is none { equal_both_ways(after, before) }
     }
 
