@@ -24,7 +24,6 @@ None.
 - A message that's used both with and without a plural has one entry, with the plural. Of two different plurals the first is used, with a warning.
 - A note begins with the tag, after its `#` and in any case, and goes on through the comments directly below it in the same column. It's for the calls on the line of code that it's beside or above, or else on that statement's next line that has any. A line's calls are those with their name or their text on it, or else those whose parentheses it's in. A note that's for no call gets a warning.
 - Symbolic links below the source folder are skipped with a warning, so messages that are only behind one are retired.
-- `--exclude` patterns are relative to the source folder, with no `./`.
 - A source folder with no .py files is refused, since it would retire everything.
 
 **Pairing**
